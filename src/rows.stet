@@ -1,0 +1,131 @@
+// Finds where the rows and cells of delimited text end. Quoting follows RFC 4180.
+
+pub type Delimiter = Ascii where it != '"' and it != '\r' and it != '\n'
+
+// The ways in which a row can break the quoting rules.
+pub table Flaw     | message: Str {
+  bare_quote       | "a quote in a cell that doesn't start with one"
+  text_after_quote | "text after a cell's closing quote"
+  bare_cr          | "a carriage return with no line feed after it"
+  unclosed_quote   | "a quote that is never closed"
+}
+
+// Where a scan stands in its row.
+pub type Place = cell_start | unquoted | quoted | after_quote | after_cr | after_lf | after_crlf
+
+// A scan of one row. It keeps none of the row's bytes, so a row of any size can be fed in pieces.
+pub data Scan {
+  place: Place = :cell_start,
+  flaw: Flaw? = none,  // the first one
+  size: Int = 0,       // with the line ending
+  line_feeds: Int = 0,
+}
+
+const special_outside_quotes = ascii_set("\"\r\n")
+const special_inside_quotes = ascii_set("\"\n")
+
+pub fn Scan.has_ended(self) -> Bool { @place is :after_lf | :after_crlf }
+
+// The row's size without its line ending.
+pub fn Scan.text_size(self) -> Int {
+  @size - match @place {
+    :after_lf => 1
+    :after_crlf => 2
+    else => 0
+  }
+}
+
+// The grammar: where one more byte leads, and the flaw that it shows.
+fn next_place(place: Place, byte: u8, delimiter: Delimiter) -> (Place, Flaw?) {
+  if place is :quoted {
+    return (if byte == '"' { :after_quote } else { :quoted }, none)
+  }
+
+  if byte == '\n' {
+    return (if place is :after_cr { :after_crlf } else { :after_lf }, none)
+  }
+
+  if byte == '"' and place is :cell_start | :after_quote { return (:quoted, none) }
+
+  next: Place = if byte == '\r' {
+    :after_cr
+  } else if byte == delimiter {
+    :cell_start
+  } else {
+    :unquoted
+  }
+
+  if place is :after_cr { return (next, :bare_cr) }
+  if place is :after_quote and next is :unquoted { return (next, :text_after_quote) }
+  (next, if byte == '"' { :bare_quote } else { none })
+}
+
+fn Scan.add_byte(edit self, byte: u8, delimiter: Delimiter) {
+  (place, flaw) = next_place(@place, byte, delimiter)
+  @place = place
+  if @flaw is none { @flaw = flaw }
+  @size += 1
+  if byte == '\n' { @line_feeds += 1 }
+}
+
+// Passes over the bytes at the start of `piece` that can't open or close a quote or end a line, as
+// `add_byte` would one at a time. Returns how many there are.
+fn Scan.add_ordinary_bytes(edit self, piece: [u8], delimiter: Delimiter) -> Int {
+  var count = 0
+  if @place is :quoted {
+    count = piece.find_in_or_end(special_inside_quotes)
+  } else if @place is :cell_start | :unquoted {
+    count = piece.find_in_or_end(special_outside_quotes)
+    if count > 0 {
+      @place = if piece[count - 1] == delimiter { :cell_start } else { :unquoted }
+    }
+  }
+
+  @size += count
+  count
+}
+
+// Scans `piece` up to the end of the row, or all of it if the row goes on.
+pub fn Scan.add(edit self, piece: [u8], delimiter: Delimiter) {
+  var at = 0
+  while at < piece.size and not @has_ended() {
+    at += @add_ordinary_bytes(piece[at..], delimiter)
+    if at == piece.size { break }
+    @add_byte(piece[at], delimiter)
+    at += 1
+  }
+}
+
+// Ends a row that the end of the input has cut off. The last row needs no line ending.
+pub fn Scan.end_input(edit self) {
+  if @place is :quoted { @flaw = :unclosed_quote }
+  if @place is :after_cr and @flaw is none { @flaw = :bare_cr }
+}
+
+// Calls `visit` with each cell's position and value, and returns the number of cells. `row` has no
+// line ending, and its scan found no flaw.
+pub fn each_cell(row: Str, delimiter: Delimiter, visit: fn(Int, Str)) -> Int {
+  var at = 0, count = 0
+  while at <= row.size {
+    var end = at
+    if row.get(at) == '"' {
+      // A doubled quote reads as a quoted part that starts where another ended.
+      var parts = 0
+      while row.get(end) == '"' {
+        end += 2 + (row.bytes[end + 1..].find('"') else panic("the scan found the closing quote"))
+        parts += 1
+      }
+
+      value = row[at + 1..end - 1]
+      if parts == 1 { visit(count, value) } else { visit(count, value.replace(`""`, `"`)) }
+    } else {
+      end += row.bytes[at..].find_or_end(delimiter)
+      visit(count, row[at..end])
+    }
+
+    at = end + 1
+    count += 1
+  }
+
+  count
+}
