@@ -1,0 +1,69 @@
+// Checks a cell against its column's type, and writes it as a JSON value.
+import json
+import time
+import ./rules { Column }
+
+pub type Problem = missing | wrong_type
+
+const digits = ascii_set("0123456789")
+const zero = ascii_set("0")
+
+// Adds the cell's value to `out`. If the cell has a problem, it adds nothing and returns that.
+pub fn add_value(edit out: Text, column: Column, cell: Str) -> Problem? {
+  if cell.is_empty() {
+    if not column.is_optional { return :missing }
+    out.add("null")
+    return none
+  }
+
+  match column.kind {
+    :text => json.quote_into(edit out, cell)
+    :integer => out.add_int(cell.to_int() else return :wrong_type)
+    :decimal => {
+      number = parse_decimal(cell) else return :wrong_type
+      if number.is_negative { out.push('-') }
+      out.add(number.whole)
+      if number.fraction is some(fraction) { out.add(".{fraction}") }
+    }
+    :float => json.encode_to(cell.to_float() else return :wrong_type, edit out)
+    :boolean => out.add(if parse_boolean(cell) else return :wrong_type { "true" } else { "false" })
+    :date => {
+      if time.Date.parse(cell) is none { return :wrong_type }
+      out.add("\"{cell}\"")
+    }
+    :timestamp => {
+      timestamp = time.Timestamp.parse(cell) catch _ { return :wrong_type }
+      out.add("\"{timestamp}\"")
+    }
+  }
+
+  none
+}
+
+// A decimal stays as digits, so that no amount is rounded, however long it is.
+type DecimalDigits { is_negative: Bool, whole: Str, fraction: Str? }
+
+// Drops a plus sign and leading zeros, which JSON doesn't allow.
+fn parse_decimal(cell: Str) -> DecimalDigits? {
+  unsigned = if cell.get(0) is some('+' | '-') { cell[1..] } else { cell }
+  (whole, fraction) = unsigned.cut('.')
+  if fraction is some(part) and not is_digits(part) { return none }
+  if not (is_digits(whole) or (whole.is_empty() and fraction is not none)) { return none }
+
+  significant = whole.trim_start_chars(zero)
+  DecimalDigits {
+    is_negative: cell.get(0) == '-',
+    whole: if significant.is_empty() { "0" } else { significant },
+    fraction,
+  }
+}
+
+fn is_digits(text: Str) -> Bool {
+  not text.is_empty() and text.bytes.skip(0, digits) == text.size
+}
+
+fn parse_boolean(cell: Str) -> Bool? {
+  if cell == "1" or cell.bytes.equals_no_case_ascii("true") { return true }
+  if cell == "0" or cell.bytes.equals_no_case_ascii("false") { return false }
+  none
+}

@@ -1,0 +1,82 @@
+import ./rules { ColumnType }
+
+// Returns the cell as JSON, or none if it has the wrong type.
+fn converted(kind: ColumnType, cell: Str) -> Text? {
+  var out = ""
+  problem = add_value(edit out, Column { name: "a", kind }, cell)
+  if problem is none { return out }
+  expect problem == :wrong_type and out == ""
+  none
+}
+
+test "an empty cell is null if its column is optional, and otherwise missing" {
+  kind = each(ColumnType.all)
+  var out = ""
+  expect add_value(edit out, Column { name: "a", kind }, "") == :missing
+  expect add_value(edit out, Column { name: "a", kind, is_optional: true }, "") is none
+  expect out == "null"
+}
+
+expect converted(:text, " é\"\n\\") == `" é\"\n\\"`
+
+test "integers" {
+  expect converted(:integer, "+007") == "7"
+  expect converted(:integer, "-9223372036854775808") == "-9223372036854775808"
+  expect converted(:integer, each("9223372036854775808", "1.0", " 1", "1_0", "0x1", "-")) is none
+}
+
+test "decimals keep every place" {
+  expect converted(:decimal, "+0012.50") == "12.50"
+  expect converted(:decimal, "-.5") == "-0.5"
+  expect converted(:decimal, "000") == "0"
+  expect converted(:decimal, "98765432109876543210.0123456789") == "98765432109876543210.0123456789"
+  expect converted(:decimal, each(".", "-", "1.", "1.2.3", "1e3", "1,5", "--1", "é", "a.5")) is none
+}
+
+test "floats" {
+  expect converted(:float, "+1.5e3") == "1500"
+  expect converted(:float, each("nan", "inf", "1e999", "1e")) is none
+}
+
+test "booleans" {
+  expect converted(:boolean, each("true", "TRUE", "1")) == "true"
+  expect converted(:boolean, each("false", "False", "0")) == "false"
+  expect converted(:boolean, each("yes", "2", "t")) is none
+}
+
+test "dates have to exist" {
+  expect converted(:date, "2024-02-29") == `"2024-02-29"`
+  expect converted(:date, each("2023-02-29", "2024-2-9", "2024-02-29T00:00:00Z")) is none
+}
+
+test "timestamps need an offset, and come out in UTC" {
+  expect converted(:timestamp, "2027-01-01 00:30:00.25+01:00") == `"2026-12-31T23:30:00.25Z"`
+  expect converted(:timestamp, each("2027-01-01T00:30:00", "2027-01-01T24:00:01Z")) is none
+}
+
+table Symbol | text: Str {
+  zero       | "0"
+  seven      | "7"
+  point      | "."
+  plus       | "+"
+  minus      | "-"
+  exponent   | "e"
+}
+
+test "a number that's accepted is a JSON number of the same value" (
+  symbols: [Symbol; 5],
+  size: u8,
+) {
+  cell = symbols[..1 + Int(size) % 5].map(symbol => symbol.text).join("")
+  kinds: List<ColumnType> = [:integer, :decimal, :float]
+  for kind in kinds {
+    value = converted(kind, cell) else continue
+    expect some(json.decode<F64>(value)) == cell.to_float()
+  }
+}
+
+test "any text reads back from its JSON" (cell: Text) {
+  if not cell.is_empty() {
+    expect json.decode<Text>(converted(:text, cell) else "") == cell
+  }
+}
