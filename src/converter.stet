@@ -1,0 +1,84 @@
+// Turns rows into records and rejects. It uses no files: what it writes for a row depends only on
+// the rules, the row and the progress before it, which is why a resumed job writes the same bytes.
+import json
+import ./progress { Progress }
+import ./rejects
+import ./rows { Scan }
+import ./rules { Column, Rules }
+import ./values
+
+// Output that hasn't been written to its files yet.
+pub data Batch { records: Text = "", rejects: List<u8> = [] }
+
+pub type Converter {
+  pub readonly rules: Rules,
+  keys: List<Text>,  // what comes before each column's value in a record
+}
+
+pub fn Converter.new(rules: Rules) -> Converter {
+  var keys = List<Text>()
+  for index, column in rules.columns {
+    keys.push("{if index == 0 { "\{" } else { "," }}{json.quote(column.name)}:")
+  }
+
+  Converter { rules, keys }
+}
+
+// Converts the rows that end within `block`, which starts at `progress.offset`.
+pub fn Converter.add_rows(self, block: [u8], edit progress: Progress, edit batch: Batch) {
+  var at = 0
+  loop {
+    var row = Scan {}
+    row.add(block[at..], @rules.delimiter_byte())
+    if not row.has_ended() { return }
+    @add_row(row, block[at..at + row.text_size()], edit progress, edit batch)
+    at += row.size
+  }
+}
+
+// Converts one row. `text` is its bytes without the line ending.
+pub fn Converter.add_row(self, row: Scan, text: [u8], edit progress: Progress, edit batch: Batch) {
+  size_before = batch.records.size
+  reason = if row.flaw is some(flaw) {
+    some(copy flaw.message)
+  } else {
+    @add_record(text, edit batch.records)
+  }
+
+  if reason is some(why) {
+    batch.records.truncate(size_before)
+    rejects.start(edit batch.rejects, progress, why)
+    rejects.add_text(edit batch.rejects, text)
+    rejects.finish(edit batch.rejects)
+    progress.pass(row, :reject)
+  } else {
+    progress.pass(row, :record)
+  }
+}
+
+// Adds the row as a line of JSON. If the row is bad, it returns why, and leaves part of a line.
+fn Converter.add_record(self, text: [u8], edit out: Text) -> Text? {
+  row = text.utf8() else return "not valid UTF-8"
+  var reasons = List<Text>()
+  count = rows.each_cell(row, @rules.delimiter_byte(), (index, cell) => {
+    column = @rules.columns.get(index) else return
+    out.add(@keys[index])
+    if values.add_value(edit out, column, cell) is some(problem) {
+      reasons.push(describe(column, problem))
+    }
+  })
+
+  out.add("}\n")
+  if count != @rules.columns.size {
+    return "expected {@rules.columns.size.with_noun("cell", "cells")}, found {count}"
+  }
+
+  if reasons.is_empty() { none } else { reasons.join("; ") }
+}
+
+fn describe(column: Column, problem: values.Problem) -> Text {
+  match problem {
+    :missing => "{column.name}: is empty"
+    :wrong_type => "{column.name}: expected {column.kind.description}"
+  }
+}
