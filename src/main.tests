@@ -1,11 +1,73 @@
 // These tests run the real main on a simulated machine.
-import server/scenarios { run_command, write_file }
+import server/scenarios { CommandResult, read_file, run_command, write_file }
 
-test "the rules are checked" with scenarios {
-  scenarios.run(main, autostart: false, () => {
-    write_file("rules.json", `{"columns": [{"name": "id", "type": "integer"}]}`)
-    expect run_command("--rules rules.json").exit_code == 0
-    write_file("rules.json", `{"columns": []}`)
-    expect run_command("--rules rules.json").exit_code == 2
+const id_and_note =
+  `{"columns": [{"name": "id", "type": "integer"}, {"name": "note", "type": "text"}]}`
+
+const convert = "in.csv --rules rules.json --job job"
+
+// It starts with a byte-order mark, and its last row has no line ending.
+const sample = "\u{feff}id,note\r\n1,\"two\nlines\"\r\nx,bad\n3,5\" nail\n4,last"
+const sample_records = "\{\"id\":1,\"note\":\"two\\nlines\"}\n\{\"id\":4,\"note\":\"last\"}\n"
+const sample_rejects = """
+  row,line,reason,text
+  2,4,"id: expected a 64-bit integer","x,bad"
+  3,5,"a quote in a cell that doesn't start with one","3,5"" nail"
+
+  """
+
+fn with_input(contents: [u8], scene: fn()) {
+  files = [("in.csv", contents), ("rules.json", id_and_note.bytes)]
+  scenarios.run(main, autostart: false, files: files, scene)
+}
+
+fn ended(exit_code: Int, message: Str) -> CommandResult {
+  CommandResult { exit_code, stderr: "convert-rows: {message}\n" }
+}
+
+fn expect_sample_output() {
+  expect read_file("job/records.jsonl") == sample_records
+  expect read_file("job/rejects.csv") == sample_rejects
+}
+
+test "good rows go to one file and bad rows to another" with scenarios {
+  with_input(sample, () => {
+    expect run_command(convert) == ended(0, "finished: 4 rows, 2 records, 2 rejects")
+    expect_sample_output()
+  })
+}
+
+test "an input may have another delimiter, no header and no rows" with scenarios {
+  with_input("a,b\t1\n", () => {
+    columns = `[{"name": "a", "type": "text"}, {"name": "b", "type": "boolean"}]`
+    write_file("rules.json", "\{\"delimiter\": \"\\t\", \"header\": false, \"columns\": {columns}}")
+    expect run_command(convert).exit_code == 0
+    expect read_file("job/records.jsonl") == "\{\"a\":\"a,b\",\"b\":true}\n"
+
+    write_file("in.csv", "")
+    expect run_command("{convert}2") == ended(0, "finished: 0 rows, 0 records, 0 rejects")
+    expect read_file("job2/records.jsonl") == ""
+  })
+}
+
+test "a header that doesn't match the rules starts no job" with scenarios {
+  (header, reason) = each(
+    ("", "is missing"),
+    ("id;note\n", "has 1 column, where the rules have 2"),
+    ("note,id\n", `has "note" in column 1, where the rules have "id"`),
+    ("id,\"note\n", "has a quote that is never closed"),
+  )
+  with_input(header, () => {
+    expect run_command(convert) == ended(2, "the input's header {reason}")
+    expect read_file("job/records.jsonl") is none
+  })
+}
+
+test "bad rules and an input that can't be read are reported" with scenarios {
+  with_input(sample, () => {
+    expect run_command(convert.replace("in.csv", "x")) == ended(1, `"x": no such file or folder`)
+    expect run_command(convert.replace("in.csv", "/dev/null")).exit_code == 1
+    write_file("rules.json", "\{}")
+    expect run_command(convert) == ended(2, `the rules are invalid: "columns": is needed`)
   })
 }

@@ -1,0 +1,70 @@
+// Reads the input by offset, a block at a time.
+import io
+import ./progress { Progress }
+import ./rows { Delimiter, Scan }
+import ./rules { Rules }
+
+pub type BlockSize = Size where it >= 1
+pub type Input { file: io.File, pub readonly size: Size, block_size: BlockSize }
+pub data BadHeader { reason: Text }
+
+const byte_order_mark = "\u{feff}"
+
+// Refuses a pipe or a device, which has no position to come back to.
+pub fn Input.open(path: Path, block_size: BlockSize) -> Input {
+  file = io.open(path)
+  stat = file.stat()
+  if stat.kind is not :file { fail file.error(:not_file) }
+  Input { file, size: stat.size, block_size }
+}
+
+pub fn Input.read(self, at: Size, size: Size) -> List<u8> {
+  @file.read_exact(at, size) else fail @file.error(:changed)
+}
+
+// Reads a block, or what there is of one before `end`.
+pub fn Input.read_block(self, at: Size, end: Size) -> List<u8> {
+  @read(at, min(@block_size, end - at))
+}
+
+// Scans the row that starts at `at` to its end, with only a block in memory.
+pub fn Input.scan_row(self, at: Size, delimiter: Delimiter) -> Scan {
+  var row = Scan {}
+  while not row.has_ended() and at + row.size < @size {
+    row.add(@read_block(at + row.size, @size), delimiter)
+  }
+
+  if not row.has_ended() { row.end_input() }
+  row
+}
+
+// Checks the header, if there should be one, and returns the progress before the first row.
+pub fn Input.skip_header(self, rules: Rules) -> Progress {
+  has_mark = @read(0, min(byte_order_mark.size, @size)) == byte_order_mark.bytes
+  start = if has_mark { byte_order_mark.size } else { 0 }
+  if not rules.has_header { return Progress { offset: start } }
+  if start == @size { fail BadHeader { reason: "is missing" } }
+
+  row = @scan_row(start, rules.delimiter_byte())
+  if row.flaw is some(flaw) { fail BadHeader { reason: "has {flaw.message}" } }
+  check_names(@read(start, row.text_size()), rules)
+  Progress { offset: start + row.size, line_feeds: row.line_feeds }
+}
+
+fn check_names(header: [u8], rules: Rules) {
+  text = header.utf8() else fail BadHeader { reason: "isn't valid UTF-8" }
+  var mismatch: Text? = none
+  count = rows.each_cell(text, rules.delimiter_byte(), (index, name) => {
+    if mismatch is none and rules.columns.get(index) is some(column) and column.name != name {
+      mismatch = "has \"{name}\" in column {index + 1}, where the rules have \"{column.name}\""
+    }
+  })
+
+  if count != rules.columns.size {
+    fail BadHeader {
+      reason: "has {count.with_noun("column", "columns")}, where the rules have {rules.columns.size}",
+    }
+  }
+
+  if mismatch is some(reason) { fail BadHeader { reason } }
+}
