@@ -1,7 +1,12 @@
 // Runs a conversion, whose files are all in one folder.
+//
+// The checkpoint is the only record of what has been done. The outputs are synced before it's
+// saved, so they always have at least what it counts, and whatever else they have is dropped.
 import io
+import ./checkpoint { Checkpoint, State }
 import ./converter { Batch, Converter }
 import ./input { Input }
+import ./output { Mark, Output }
 import ./progress { Progress }
 import ./rejects
 import ./rules { Rules }
@@ -9,29 +14,85 @@ import ./rules { Rules }
 pub const records_name = "records.jsonl"
 pub const rejects_name = "rejects.csv"
 
+// What may differ from one run of a job to the next, since it doesn't affect the output.
+pub data Settings {
+  checkpoint_every: Size,  // bytes of input
+}
+
+pub data Busy {}
+
 type Job {
+  folder: io.Folder,
   input: Input,
   converter: Converter,
-  records: io.File,
-  rejects: io.File,
+  records: Output,
+  rejects: Output,
   progress: Progress,
 }
 
-pub fn run(take input: Input, rules: Rules, folder_path: Path) -> Progress {
-  progress = input.skip_header(rules)
+// Starts the job or resumes it, and returns its last checkpoint.
+pub fn run(take input: Input, rules: Rules, folder_path: Path, settings: Settings) -> Checkpoint {
   folder = io.Folder.open_or_create(folder_path)
+  _lock = folder.lock(wait: 0s) catch io.Error { reason: :busy, .. } { fail Busy {} }
+  saved = checkpoint.load(folder) else begin(folder, input, rules)
+
+  // Opening these also syncs the folder, in case the last run died as it saved its checkpoint.
+  records = Output.open(folder, records_name, saved.records)
+  rejects = Output.open(folder, rejects_name, saved.rejects)
+  if saved.state is :finished { return saved }
+
   var job = Job {
+    folder,
     input,
     converter: Converter(rules),
-    records: folder.create_new(records_name, none),
-    rejects: folder.create_new(rejects_name, none),
-    progress,
+    records,
+    rejects,
+    progress: saved.progress,
   }
 
-  job.rejects.add(rejects.header)
-  var batch = Batch {}
-  while job.progress.offset < job.input.size { job.convert_block(edit batch) }
-  job.progress
+  job.resume(settings)
+}
+
+// Saves a new job's first checkpoint, before there are any outputs.
+fn begin(folder: io.Folder, input: Input, rules: Rules) -> Checkpoint {
+  first = Checkpoint {
+    state: :unfinished,
+    progress: input.skip_header(rules),
+    records: Mark { size: 0 },
+    rejects: Mark { size: 0 },
+  }
+
+  first.save(folder)
+  first
+}
+
+fn Job.resume(edit self, settings: Settings) -> Checkpoint {
+  @records.trim()
+  @rejects.trim()
+  if @rejects.size == 0 { @rejects.add(rejects.header) }
+
+  var batch = Batch {}, saved_offset = @progress.offset
+  while @progress.offset < @input.size {
+    if @progress.offset - saved_offset >= settings.checkpoint_every {
+      saved_offset = @save_checkpoint(:unfinished).progress.offset
+    }
+
+    @convert_block(edit batch)
+  }
+
+  @save_checkpoint(:finished)
+}
+
+fn Job.save_checkpoint(self, state: State) -> Checkpoint {
+  next = Checkpoint {
+    state,
+    progress: @progress,
+    records: @records.sync(),
+    rejects: @rejects.sync(),
+  }
+
+  next.save(@folder)
+  next
 }
 
 // Converts at least one row. The row that the block cuts off is read again with the next block, so

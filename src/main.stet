@@ -2,31 +2,47 @@
 import cli
 import io
 import json
+import settings
 import system
+import ./checkpoint { Unreadable }
 import ./input { BadHeader, Input }
-import ./job
+import ./job { Busy }
 import ./progress { Progress }
 import ./rules
 
-// Converts delimited text to typed records.
+// Converts delimited text to typed records. After an interruption, the same command resumes.
 data Options {
   input: cli.File,
-  rules: cli.File,  // the column rules, as JSON
-  job: cli.File,    // the folder for the records and the rejects
+  rules: cli.File,                     // the column rules, as JSON
+  job: cli.File,                       // the folder for the records, the rejects and the checkpoint
+  checkpoint_every: SizeText = "64M",  // how much input to convert between checkpoints
 }
 
 Options is cli.Cli {
-  input as "INPUT", rules as "--rules FILE", job as "--job FOLDER"
+  input as "INPUT",
+  rules as "--rules FILE",
+  job as "--job FOLDER",
+  checkpoint_every as "--checkpoint-every SIZE"
+}
+
+type SizeText = Text
+  where parse_size(it) is not none, "has to be a size above 0, such as 4096 or 64M"
+
+fn parse_size(text: Str) -> Size? {
+  size = try Size.of(try settings.SizeBase.binary.parse_size(text))
+  if size > 0 { size } else { none }
 }
 
 table Exit  | code: u8 {
   finished  | 0
   failed    | 1
   bad_usage | 2
+  refused   | 4
+  busy      | 5
 }
 
 // Small enough for a block and its output to stay in the processor's cache.
-const block_size = 256 << 10
+const max_block_size = 256 << 10
 
 fn report(exit: Exit, message: Str) -> u8 {
   io.report(exit.code, "convert-rows: {system.unquoted_line(message)}")
@@ -40,8 +56,10 @@ fn counts(progress: Progress) -> Text {
 
 fn run(options: Options) -> u8 {
   column_rules = rules.parse(io.read(options.rules.path()))
-  progress = job.run(Input.open(options.input.path(), block_size), column_rules, options.job.path())
-  report(:finished, "finished: {counts(progress)}")
+  checkpoint_every = parse_size(options.checkpoint_every) else panic("its type has checked it")
+  input = Input.open(options.input.path(), min(checkpoint_every, max_block_size))
+  last = job.run(input, column_rules, options.job.path(), job.Settings { checkpoint_every })
+  report(:finished, "finished: {counts(last.progress)}")
 }
 
 fn main() -> u8 {
@@ -51,6 +69,8 @@ fn main() -> u8 {
       io.Error(e) => report(:failed, "{e}")
       json.Error(e) => report(:bad_usage, "the rules are invalid: {e}")
       BadHeader(e) => report(:bad_usage, "the input's header {e.reason}")
+      Unreadable(e) => report(:refused, "refused: {checkpoint.file_name} is damaged: {e.reason}")
+      Busy(_) => report(:busy, "another run is working on this job")
     }
   }
 }

@@ -1,5 +1,7 @@
 // These tests run the real main on a simulated machine.
-import server/scenarios { CommandResult, read_file, run_command, write_file }
+import server/scenarios {
+  CommandResult, check_concurrent, power_loss, read_file, run_command, write_file,
+}
 
 const id_and_note =
   `{"columns": [{"name": "id", "type": "integer"}, {"name": "note", "type": "text"}]}`
@@ -69,5 +71,61 @@ test "bad rules and an input that can't be read are reported" with scenarios {
     expect run_command(convert.replace("in.csv", "/dev/null")).exit_code == 1
     write_file("rules.json", "\{}")
     expect run_command(convert) == ended(2, `the rules are invalid: "columns": is needed`)
+  })
+}
+
+test "the output is the same wherever the blocks and checkpoints fall" with scenarios {
+  size = each(1..sample.size)
+  with_input(sample, () => {
+    expect run_command("{convert} --checkpoint-every {size}").exit_code == 0
+    expect_sample_output()
+  })
+}
+
+test "a finished job is left as it is" with scenarios {
+  with_input(sample, () => {
+    first = run_command(convert)
+    expect run_command(convert) == first
+    expect_sample_output()
+  })
+}
+
+test "a restart keeps what the checkpoint counts, and trims the rest" with scenarios {
+  with_input(sample, () => {
+    expect run_command(convert).exit_code == 0
+    saved = read_file("job/checkpoint.json") else ""
+    write_file("job/checkpoint.json", saved.replace("finished", "unfinished"))
+    write_file("job/records.jsonl", sample_records + "\{\"id\":")
+    write_file("job/rejects.csv", sample_rejects + "5,")
+    expect run_command(convert) == ended(0, "finished: 4 rows, 2 records, 2 rejects")
+    expect_sample_output()
+  })
+}
+
+test "kills, power cuts and disk faults don't change the output" with scenarios {
+  set_time_limit(120s)
+  command = "{convert} --checkpoint-every {each(8, 20)}"
+  with_input(sample, () => {
+    simulate(
+      () => for _ in 0..2 {
+        if run_command(command).exit_code == 0 { expect_sample_output() }
+      }
+    )
+
+    expect run_command(command) == ended(0, "finished: 4 rows, 2 records, 2 rejects")
+    power_loss()
+    expect_sample_output()
+  })
+}
+
+test "two runs at once act as if one ran after the other" with scenarios {
+  with_input(sample, () => {
+    check_concurrent("{convert} --checkpoint-every 20", convert, busy: ["another run is working"])
+  })
+}
+
+test "a checkpoint interval has to be a size" with scenarios {
+  with_input(sample, () => {
+    expect run_command("{convert} --checkpoint-every {each("0", "x", "1000000T")}").exit_code == 2
   })
 }
