@@ -1,18 +1,43 @@
 // What a job saves, so that a later run can take it up.
 import io
 import json { Json }
+import ./input { Stamp }
 import ./output { Mark }
 import ./progress { Progress }
+import ./rules { Rules }
 
 pub const file_name = "checkpoint.json"
 
 pub type State = unfinished | finished
 
-pub data Checkpoint { state: State, progress: Progress, records: Mark, rejects: Mark }
+pub data Checkpoint {
+  state: State,
+  progress: Progress,
+  records: Mark,
+  rejects: Mark,
+  input: Stamp,
+  rules: Rules,
+} where progress.offset <= input.size, "its position is past the end of the input"
 
 Checkpoint is Json { is_saved = true }
 
 pub data Unreadable { reason: Text }
+
+pub table Change | message: Str {
+  rules          | "the column rules changed"
+  input_size     | "the input's size changed"
+  input_time     | "the input's modification time changed"
+}
+
+// Returns what stops this job from being resumed with these rules and this input.
+pub fn Checkpoint.find_change(self, rules: Rules, input: Stamp) -> Change? {
+  claim (result is none) == (rules == @rules and input == @input)
+
+  if rules != @rules { return :rules }
+  if input.size != @input.size { return :input_size }
+  if input.modified != @input.modified { return :input_time }
+  none
+}
 
 pub fn load(folder: io.Folder) -> Checkpoint? {
   source = folder.read(file_name) catch io.Error { reason: :missing, .. } { return none }

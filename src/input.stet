@@ -1,11 +1,16 @@
 // Reads the input by offset, a block at a time.
 import io
+import system { FileTime }
 import ./progress { Progress }
 import ./rows { Delimiter, Scan }
 import ./rules { Rules }
 
 pub type BlockSize = Size where it >= 1
-pub type Input { file: io.File, pub readonly size: Size, block_size: BlockSize }
+
+// What tells one version of the input from another.
+pub data Stamp { size: Size, modified: FileTime }
+
+pub type Input { file: io.File, pub readonly stamp: Stamp, block_size: BlockSize }
 pub data BadHeader { reason: Text }
 
 const byte_order_mark = "\u{feff}"
@@ -13,12 +18,20 @@ const byte_order_mark = "\u{feff}"
 // Refuses a pipe or a device, which has no position to come back to.
 pub fn Input.open(path: Path, block_size: BlockSize) -> Input {
   file = io.open(path)
-  stat = file.stat()
-  if stat.kind is not :file { fail file.error(:not_file) }
-  Input { file, size: stat.size, block_size }
+  if file.stat().kind is not :file { fail file.error(:not_file) }
+  Input { stamp: stamp_of(file), file, block_size }
 }
 
-pub fn Input.read(self, at: Size, size: Size) -> List<u8> {
+fn stamp_of(file: io.File) -> Stamp {
+  stat = file.stat()
+  Stamp { size: stat.size, modified: stat.modified }
+}
+
+pub fn Input.check_unchanged(self) {
+  if stamp_of(@file) != @stamp { fail @file.error(:changed) }
+}
+
+fn Input.read(self, at: Size, size: Size) -> List<u8> {
   @file.read_exact(at, size) else fail @file.error(:changed)
 }
 
@@ -30,24 +43,34 @@ pub fn Input.read_block(self, at: Size, end: Size) -> List<u8> {
 // Scans the row that starts at `at` to its end, with only a block in memory.
 pub fn Input.scan_row(self, at: Size, delimiter: Delimiter) -> Scan {
   var row = Scan {}
-  while not row.has_ended() and at + row.size < @size {
-    row.add(@read_block(at + row.size, @size), delimiter)
+  while not row.has_ended() and at + row.size < @stamp.size {
+    row.add(@read_block(at + row.size, @stamp.size), delimiter)
   }
 
   if not row.has_ended() { row.end_input() }
   row
 }
 
+// Reads a row that `scan_row` found, without its line ending. The bytes are scanned again, since
+// they may have changed, and splitting them into cells relies on the scan.
+pub fn Input.read_row(self, at: Size, row: Scan, delimiter: Delimiter) -> List<u8> {
+  var bytes = @read(at, row.size), again = Scan {}
+  again.add(bytes, delimiter)
+  if again != row { fail @file.error(:changed) }
+  bytes.truncate(row.text_size())
+  bytes
+}
+
 // Checks the header, if there should be one, and returns the progress before the first row.
 pub fn Input.skip_header(self, rules: Rules) -> Progress {
-  has_mark = @read(0, min(byte_order_mark.size, @size)) == byte_order_mark.bytes
+  has_mark = @read(0, min(byte_order_mark.size, @stamp.size)) == byte_order_mark.bytes
   start = if has_mark { byte_order_mark.size } else { 0 }
   if not rules.has_header { return Progress { offset: start } }
-  if start == @size { fail BadHeader { reason: "is missing" } }
+  if start == @stamp.size { fail BadHeader { reason: "is missing" } }
 
   row = @scan_row(start, rules.delimiter_byte())
   if row.flaw is some(flaw) { fail BadHeader { reason: "has {flaw.message}" } }
-  check_names(@read(start, row.text_size()), rules)
+  check_names(@read_row(start, row, rules.delimiter_byte()), rules)
   Progress { offset: start + row.size, line_feeds: row.line_feeds }
 }
 

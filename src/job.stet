@@ -6,7 +6,7 @@ import io
 import ./checkpoint { Checkpoint, State }
 import ./converter { Batch, Converter }
 import ./input { Input }
-import ./output { Mark, Output }
+import ./output { Output }
 import ./progress { Progress }
 import ./rejects
 import ./rules { Rules }
@@ -20,6 +20,7 @@ pub data Settings {
 }
 
 pub data Busy {}
+pub data OutputWithoutCheckpoint { name: Text }
 
 type Job {
   folder: io.Folder,
@@ -35,8 +36,12 @@ pub fn run(take input: Input, rules: Rules, folder_path: Path, settings: Setting
   folder = io.Folder.open_or_create(folder_path)
   _lock = folder.lock(wait: 0s) catch io.Error { reason: :busy, .. } { fail Busy {} }
   saved = checkpoint.load(folder) else begin(folder, input, rules)
+  if saved.find_change(rules, input.stamp) is some(change) { fail change }
 
-  // Opening these also syncs the folder, in case the last run died as it saved its checkpoint.
+  // The last run may have died before its checkpoint's name was durable.
+  folder.sync()
+
+  // Both outputs are checked before either is trimmed.
   records = Output.open(folder, records_name, saved.records)
   rejects = Output.open(folder, rejects_name, saved.rejects)
   if saved.state is :finished { return saved }
@@ -55,11 +60,17 @@ pub fn run(take input: Input, rules: Rules, folder_path: Path, settings: Setting
 
 // Saves a new job's first checkpoint, before there are any outputs.
 fn begin(folder: io.Folder, input: Input, rules: Rules) -> Checkpoint {
+  for name in [records_name, rejects_name] {
+    if folder.exists(name) { fail OutputWithoutCheckpoint { name } }
+  }
+
   first = Checkpoint {
     state: :unfinished,
     progress: input.skip_header(rules),
-    records: Mark { size: 0 },
-    rejects: Mark { size: 0 },
+    records: output.empty,
+    rejects: output.empty,
+    input: input.stamp,
+    rules,
   }
 
   first.save(folder)
@@ -72,7 +83,7 @@ fn Job.resume(edit self, settings: Settings) -> Checkpoint {
   if @rejects.size == 0 { @rejects.add(rejects.header) }
 
   var batch = Batch {}, saved_offset = @progress.offset
-  while @progress.offset < @input.size {
+  while @progress.offset < @input.stamp.size {
     if @progress.offset - saved_offset >= settings.checkpoint_every {
       saved_offset = @save_checkpoint(:unfinished).progress.offset
     }
@@ -84,11 +95,14 @@ fn Job.resume(edit self, settings: Settings) -> Checkpoint {
 }
 
 fn Job.save_checkpoint(self, state: State) -> Checkpoint {
+  @input.check_unchanged()
   next = Checkpoint {
     state,
     progress: @progress,
     records: @records.sync(),
     rejects: @rejects.sync(),
+    input: @input.stamp,
+    rules: @converter.rules,
   }
 
   next.save(@folder)
@@ -99,7 +113,7 @@ fn Job.save_checkpoint(self, state: State) -> Checkpoint {
 // that nothing but the progress is carried from one call to the next.
 fn Job.convert_block(edit self, edit batch: Batch) {
   start = @progress.offset
-  @converter.add_rows(@input.read_block(start, @input.size), edit @progress, edit batch)
+  @converter.add_rows(@input.read_block(start, @input.stamp.size), edit @progress, edit batch)
   if @progress.offset == start { @convert_long_row(edit batch) }
   @write(edit batch)
 }
@@ -107,13 +121,12 @@ fn Job.convert_block(edit self, edit batch: Batch) {
 // Converts a row that is longer than a block, or is the last and has no line ending.
 fn Job.convert_long_row(edit self, edit batch: Batch) {
   start = @progress.offset
-  row = @input.scan_row(start, @converter.rules.delimiter_byte())
-  flaw = row.flaw else return @converter.add_row(
-    row,
-    @input.read(start, row.text_size()),
-    edit @progress,
-    edit batch,
-  )
+  delimiter = @converter.rules.delimiter_byte()
+  row = @input.scan_row(start, delimiter)
+  flaw = row.flaw else {
+    text = @input.read_row(start, row, delimiter)
+    return @converter.add_row(row, text, edit @progress, edit batch)
+  }
 
   // One stray quote can make a row of the whole input, so this is copied without being held.
   rejects.start(edit batch.rejects, @progress, flaw.message)

@@ -4,9 +4,10 @@ import io
 import json
 import settings
 import system
-import ./checkpoint { Unreadable }
+import ./checkpoint { Change, Unreadable }
 import ./input { BadHeader, Input }
-import ./job { Busy }
+import ./job { Busy, OutputWithoutCheckpoint }
+import ./output { Altered }
 import ./progress { Progress }
 import ./rules
 
@@ -48,6 +49,10 @@ fn report(exit: Exit, message: Str) -> u8 {
   io.report(exit.code, "convert-rows: {system.unquoted_line(message)}")
 }
 
+fn refuse(reason: Str) -> u8 {
+  report(:refused, "can't resume: {reason}. To start over, use a new job folder")
+}
+
 fn counts(progress: Progress) -> Text {
   rows = progress.rows().with_noun("row", "rows")
   records = progress.records.with_noun("record", "records")
@@ -69,7 +74,10 @@ fn main() -> u8 {
       io.Error(e) => report(:failed, "{e}")
       json.Error(e) => report(:bad_usage, "the rules are invalid: {e}")
       BadHeader(e) => report(:bad_usage, "the input's header {e.reason}")
-      Unreadable(e) => report(:refused, "refused: {checkpoint.file_name} is damaged: {e.reason}")
+      Change(change) => refuse(change.message)
+      Unreadable(e) => refuse("{checkpoint.file_name} is damaged: {e.reason}")
+      Altered(e) => refuse("{e.name} is missing or was altered")
+      OutputWithoutCheckpoint(e) => refuse("{e.name} is there, but {checkpoint.file_name} isn't")
       Busy(_) => report(:busy, "another run is working on this job")
     }
   }

@@ -1,6 +1,8 @@
 // These tests run the real main on a simulated machine.
+import json
 import server/scenarios {
-  CommandResult, check_concurrent, power_loss, read_file, run_command, write_file,
+  CommandResult, check_concurrent, power_loss, read_file, remove_file, run_command, set_disk_fault,
+  start_command, wait, wait_for, write_file,
 }
 
 const id_and_note =
@@ -92,11 +94,7 @@ test "a finished job is left as it is" with scenarios {
 
 test "a restart keeps what the checkpoint counts, and trims the rest" with scenarios {
   with_input(sample, () => {
-    expect run_command(convert).exit_code == 0
-    saved = read_file("job/checkpoint.json") else ""
-    write_file("job/checkpoint.json", saved.replace("finished", "unfinished"))
-    write_file("job/records.jsonl", sample_records + "\{\"id\":")
-    write_file("job/rejects.csv", sample_rejects + "5,")
+    leave_interrupted_job()
     expect run_command(convert) == ended(0, "finished: 4 rows, 2 records, 2 rejects")
     expect_sample_output()
   })
@@ -127,5 +125,92 @@ test "two runs at once act as if one ran after the other" with scenarios {
 test "a checkpoint interval has to be a size" with scenarios {
   with_input(sample, () => {
     expect run_command("{convert} --checkpoint-every {each("0", "x", "1000000T")}").exit_code == 2
+  })
+}
+
+fn job_files() -> List<Text?> {
+  ["checkpoint.json", "records.jsonl", "rejects.csv"].map(name => read_file("job/{name}"))
+}
+
+// Leaves the sample's job as a kill might, with bytes past its checkpoint in both outputs.
+fn leave_interrupted_job() {
+  expect run_command(convert).exit_code == 0
+  saved = read_file("job/checkpoint.json") else ""
+  write_file("job/checkpoint.json", saved.replace("finished", "unfinished"))
+  write_file("job/records.jsonl", sample_records + "\{\"id\":")
+  write_file("job/rejects.csv", sample_rejects + "5,")
+}
+
+fn expect_refusal(reason: Str) {
+  before = job_files()
+  expect run_command(convert)
+    == ended(4, "can't resume: {reason}. To start over, use a new job folder")
+  expect job_files() == before
+}
+
+test "resuming is refused if any rule changed" with scenarios {
+  (from, to) = each(
+    ("integer", "decimal"),
+    ("note", "remark"),
+    (`"text"`, `"text", "optional": true`),
+    ("]", `], "delimiter": ";"`),
+    ("]", `], "header": false`),
+  )
+  with_input(sample, () => {
+    leave_interrupted_job()
+    write_file("rules.json", id_and_note.replace(from, to))
+    expect_refusal("the column rules changed")
+
+    // The same rules, laid out differently, are no change.
+    write_file("rules.json", json.pretty(id_and_note.replace(" ", "")))
+    expect run_command(convert).exit_code == 0
+    expect_sample_output()
+  })
+}
+
+test "resuming is refused if the input's size or time changed" with scenarios {
+  with_input(sample, () => {
+    leave_interrupted_job()
+    wait(1s)
+    write_file("in.csv", sample.replace("last", "LAST"))
+    expect_refusal("the input's modification time changed")
+    write_file("in.csv", sample + "\n")
+    expect_refusal("the input's size changed")
+  })
+}
+
+test "resuming is refused if an output was cut, edited or removed" with scenarios {
+  (name, contents) = each(("records.jsonl", sample_records), ("rejects.csv", sample_rejects))
+  with_input(sample, () => {
+    leave_interrupted_job()
+    write_file("job/{name}", contents[..contents.size - 1])
+    expect_refusal("{name} is missing or was altered")
+    write_file("job/{name}", "my note\n{contents}")
+    expect_refusal("{name} is missing or was altered")
+    remove_file("job/{name}")
+    expect_refusal("{name} is missing or was altered")
+  })
+}
+
+test "outputs with a damaged checkpoint, or none, aren't overwritten" with scenarios {
+  with_input(sample, () => {
+    leave_interrupted_job()
+    write_file("job/checkpoint.json", "\{}")
+    expect_refusal(`checkpoint.json is damaged: "state": is needed`)
+    remove_file("job/checkpoint.json")
+    expect_refusal("records.jsonl is there, but checkpoint.json isn't")
+  })
+}
+
+test "an input that changes during a run stops it before the next checkpoint" with scenarios {
+  with_input(sample, () => {
+    set_disk_fault(:slow(1s))
+    process = start_command("{convert} --checkpoint-every 8")
+    wait_for(5m, () => (read_file("job/records.jsonl") else "") != "")
+    write_file("in.csv", sample.replace("last", "LAST"))
+    expect process.wait_for_exit(5m) == 1
+    expect process.stderr().contains("changed")
+    set_disk_fault(:ok)
+    expect_refusal("the input's modification time changed")
   })
 }

@@ -1,14 +1,37 @@
 // One of a job's two output files.
+import crc
 import io
 
-// How much of an output a checkpoint counts.
-pub data Mark { size: Size }
+// How much of an output a checkpoint counts. The checksum covers only the end of that, so that a
+// restart needn't read hours of output. An earlier edit shows only if it shifts other bytes there.
+pub data Mark { size: Size, tail_checksum: u32 }
+
+pub const empty = Mark { size: 0, tail_checksum: 0 }
+const tail_size = 4096
 
 pub type Output { file: io.File, pub readonly size: Size }
 
+// The file doesn't have what the checkpoint says was written to it.
+pub data Altered { name: Text }
+
 // Opens the file, to go on from the mark. Call `trim` before adding to it.
 pub fn Output.open(folder: io.Folder, name: Str, mark: Mark) -> Output {
-  Output { file: folder.open_to_write(name), size: mark.size }
+  file = folder.open_to_write(
+    name,
+    create: mark.size == 0,
+  ) catch io.Error { reason: :missing, .. } {
+    fail Altered { name }
+  }
+
+  if mark_at(file, mark.size) != mark { fail Altered { name } }
+  Output { file, size: mark.size }
+}
+
+// Returns none if the file is shorter than `size`.
+fn mark_at(file: io.File, size: Size) -> Mark? {
+  start = max(size - tail_size, 0)
+  tail = try file.read_exact(start, size - start)
+  Mark { size, tail_checksum: crc.crc32c(0, tail) }
 }
 
 // Drops what an earlier run wrote after its last checkpoint.
@@ -23,5 +46,5 @@ pub fn Output.add(edit self, bytes: [u8]) {
 // Makes all that was added durable, and returns the mark for it.
 pub fn Output.sync(self) -> Mark {
   @file.sync()
-  Mark { size: @size }
+  mark_at(@file, @size) else fail @file.error(:changed)
 }
