@@ -8,7 +8,7 @@ import ./rules { Rules }
 
 pub const file_name = "checkpoint.json"
 
-pub type State = unfinished | finished
+pub type State = unfinished | paused | finished
 
 pub data Checkpoint {
   state: State,
@@ -37,6 +37,16 @@ pub fn Checkpoint.find_change(self, rules: Rules, input: Stamp) -> Change? {
   if input.size != @input.size { return :input_size }
   if input.modified != @input.modified { return :input_time }
   none
+}
+
+// Leave to go on names the row that the job paused after. So a command that's restarted after a
+// kill can't also wave through a later pause, which nobody has seen.
+pub fn Checkpoint.may_go_on(self, continue_after: Size?) -> Bool {
+  match @state {
+    :unfinished => true
+    :paused => continue_after is some(row) and row == @progress.rows()
+    :finished => false
+  }
 }
 
 pub fn load(folder: io.Folder) -> Checkpoint? {

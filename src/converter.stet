@@ -12,22 +12,24 @@ pub data Batch { records: Text = "", rejects: List<u8> = [] }
 
 pub type Converter {
   pub readonly rules: Rules,
+  pub readonly pause_after: Size,
   keys: List<Text>,  // what comes before each column's value in a record
 }
 
-pub fn Converter.new(rules: Rules) -> Converter {
+pub fn Converter.new(rules: Rules, pause_after: Size) -> Converter {
   var keys = List<Text>()
   for index, column in rules.columns {
     keys.push("{if index == 0 { "\{" } else { "," }}{json.quote(column.name)}:")
   }
 
-  Converter { rules, keys }
+  Converter { rules, pause_after, keys }
 }
 
-// Converts the rows that end within `block`, which starts at `progress.offset`.
+// Converts the rows that end within `block`, which starts at `progress.offset`. It stops at the
+// very row that calls for a pause, so where a job pauses doesn't depend on where its blocks fall.
 pub fn Converter.add_rows(self, block: [u8], edit progress: Progress, edit batch: Batch) {
   var at = 0
-  loop {
+  while not progress.must_pause(@pause_after) {
     var row = Scan {}
     row.add(block[at..], @rules.delimiter_byte())
     if not row.has_ended() { return }

@@ -6,9 +6,9 @@ const people = Rules {
   ],
 }
 
-fn convert(block: [u8]) -> (Progress, Batch) {
+fn convert(block: [u8], pause_after: Size = 0) -> (Progress, Batch) {
   var progress = Progress {}, batch = Batch {}
-  Converter(people).add_rows(block, edit progress, edit batch)
+  Converter(people, pause_after).add_rows(block, edit progress, edit batch)
   (progress, batch)
 }
 
@@ -42,4 +42,14 @@ test "a row that the block cuts off is left for later" {
   (progress, batch) = convert("1,1990-01-02,\n2,1990-01-02,\"a\n")
   expect progress == Progress { offset: 14, line_feeds: 1, records: 1 }
   expect batch.records.lines().size == 1 and batch.rejects.is_empty()
+}
+
+test "it stops at the row that completes a run of bad ones" {
+  (progress, _) = convert("x\nx\n1,1990-01-02,\nx\nx\nx\nx\n", pause_after: 3)
+  expect progress.rows() == 6 and progress.must_pause(3)
+}
+
+test "a bad row counts for each of its lines only if its quotes are broken" {
+  expect convert("\"a\nb\nc\"\n").0.bad_run == 1
+  expect convert("\"a\nb\nc\"d\n").0.bad_run == 3
 }

@@ -17,6 +17,8 @@ pub const rejects_name = "rejects.csv"
 // What may differ from one run of a job to the next, since it doesn't affect the output.
 pub data Settings {
   checkpoint_every: Size,  // bytes of input
+  pause_after: Size,       // bad rows in a run
+  continue_after: Size?,   // the row of a pause that has been inspected
 }
 
 pub data Busy {}
@@ -44,18 +46,20 @@ pub fn run(take input: Input, rules: Rules, folder_path: Path, settings: Setting
   // Both outputs are checked before either is trimmed.
   records = Output.open(folder, records_name, saved.records)
   rejects = Output.open(folder, rejects_name, saved.rejects)
-  if saved.state is :finished { return saved }
+  if not saved.may_go_on(settings.continue_after) { return saved }
 
   var job = Job {
     folder,
     input,
-    converter: Converter(rules),
+    converter: Converter(rules, settings.pause_after),
     records,
     rejects,
     progress: saved.progress,
   }
 
-  job.resume(settings)
+  job.trim_outputs()
+  if saved.state is :paused { job.end_pause() }
+  job.convert(settings.checkpoint_every)
 }
 
 // Saves a new job's first checkpoint, before there are any outputs.
@@ -77,21 +81,30 @@ fn begin(folder: io.Folder, input: Input, rules: Rules) -> Checkpoint {
   first
 }
 
-fn Job.resume(edit self, settings: Settings) -> Checkpoint {
+fn Job.trim_outputs(edit self) {
   @records.trim()
   @rejects.trim()
   if @rejects.size == 0 { @rejects.add(rejects.header) }
+}
 
+// This is saved at once, so that the pause doesn't come back after a kill.
+fn Job.end_pause(edit self) {
+  @progress.bad_run = 0
+  _ = @save_checkpoint(:unfinished)
+}
+
+// Converts rows until the job pauses or finishes.
+fn Job.convert(edit self, checkpoint_every: Size) -> Checkpoint {
   var batch = Batch {}, saved_offset = @progress.offset
-  while @progress.offset < @input.stamp.size {
-    if @progress.offset - saved_offset >= settings.checkpoint_every {
+  loop {
+    if @progress.must_pause(@converter.pause_after) { return @save_checkpoint(:paused) }
+    if @progress.offset == @input.stamp.size { return @save_checkpoint(:finished) }
+    if @progress.offset - saved_offset >= checkpoint_every {
       saved_offset = @save_checkpoint(:unfinished).progress.offset
     }
 
     @convert_block(edit batch)
   }
-
-  @save_checkpoint(:finished)
 }
 
 fn Job.save_checkpoint(self, state: State) -> Checkpoint {

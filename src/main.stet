@@ -17,13 +17,17 @@ data Options {
   rules: cli.File,                     // the column rules, as JSON
   job: cli.File,                       // the folder for the records, the rejects and the checkpoint
   checkpoint_every: SizeText = "64M",  // how much input to convert between checkpoints
+  pause_after: Size = 100,             // pause at this many bad rows in a run, or never if it's 0
+  continue_after: Size?,               // go on from the pause after this row
 }
 
 Options is cli.Cli {
   input as "INPUT",
   rules as "--rules FILE",
   job as "--job FOLDER",
-  checkpoint_every as "--checkpoint-every SIZE"
+  checkpoint_every as "--checkpoint-every SIZE",
+  pause_after as "--pause-after N",
+  continue_after as "--continue-after ROW"
 }
 
 type SizeText = Text
@@ -38,6 +42,7 @@ table Exit  | code: u8 {
   finished  | 0
   failed    | 1
   bad_usage | 2
+  paused    | 3
   refused   | 4
   busy      | 5
 }
@@ -59,12 +64,27 @@ fn counts(progress: Progress) -> Text {
   "{rows}, {records}, {progress.rejects.with_noun("reject", "rejects")}"
 }
 
+fn report_pause(progress: Progress) -> u8 {
+  advice = "See the end of {job.rejects_name}. To go on, add --continue-after {progress.rows()}"
+  report(:paused, "paused by a run of bad rows: {counts(progress)}. {advice}")
+}
+
 fn run(options: Options) -> u8 {
   column_rules = rules.parse(io.read(options.rules.path()))
   checkpoint_every = parse_size(options.checkpoint_every) else panic("its type has checked it")
   input = Input.open(options.input.path(), min(checkpoint_every, max_block_size))
-  last = job.run(input, column_rules, options.job.path(), job.Settings { checkpoint_every })
-  report(:finished, "finished: {counts(last.progress)}")
+  job_settings = job.Settings {
+    checkpoint_every,
+    pause_after: options.pause_after,
+    continue_after: options.continue_after,
+  }
+
+  last = job.run(input, column_rules, options.job.path(), job_settings)
+  match last.state {
+    :finished => report(:finished, "finished: {counts(last.progress)}")
+    :paused => report_pause(last.progress)
+    :unfinished => panic("a job returns only when it has paused or finished")
+  }
 }
 
 fn main() -> u8 {

@@ -128,8 +128,8 @@ test "a checkpoint interval has to be a size" with scenarios {
   })
 }
 
-fn job_files() -> List<Text?> {
-  ["checkpoint.json", "records.jsonl", "rejects.csv"].map(name => read_file("job/{name}"))
+fn job_files(folder: Str = "job") -> List<Text?> {
+  ["checkpoint.json", "records.jsonl", "rejects.csv"].map(name => read_file("{folder}/{name}"))
 }
 
 // Leaves the sample's job as a kill might, with bytes past its checkpoint in both outputs.
@@ -212,5 +212,74 @@ test "an input that changes during a run stops it before the next checkpoint" wi
     expect process.stderr().contains("changed")
     set_disk_fault(:ok)
     expect_refusal("the input's modification time changed")
+  })
+}
+
+const two_bad_runs = "id,note\n1,a\nx,b\nx,c\n4,d\nx,e\nx,f\n7,g\n"
+
+fn expect_pause(options: Str, row: Int) {
+  result = run_command("{convert} {options}")
+  expect result.exit_code == 3 and result.stderr.ends_with("add --continue-after {row}\n")
+}
+
+test "a run of bad rows pauses the job until that pause is named" with scenarios {
+  with_input(two_bad_runs, () => {
+    counts = "3 rows, 1 record, 2 rejects"
+    advice = "See the end of rejects.csv. To go on, add --continue-after 3"
+    expect run_command("{convert} --pause-after 2")
+      == ended(3, "paused by a run of bad rows: {counts}. {advice}")
+    expect (read_file("job/rejects.csv") else "").ends_with("\"x,c\"\n")
+
+    at_pause = job_files()
+    expect_pause(each("--pause-after 2", "--pause-after 0", "--continue-after 2"), 3)
+    expect job_files() == at_pause
+
+    for _ in 0..2 { expect_pause("--pause-after 2 --continue-after 3", 6) }
+    expect run_command("{convert} --pause-after 2 --continue-after 6").exit_code == 0
+
+    expect run_command("{convert}2 --pause-after 0").exit_code == 0
+    expect job_files() == job_files("job2")
+  })
+}
+
+test "a quote that swallows the rest of the input pauses the job" with scenarios {
+  rest = "2,\"a\n" + "3,b\n".repeat(99)
+  with_input("id,note\n1,a\n{rest}", () => {
+    expect_pause("--checkpoint-every 64", 2)
+    expect run_command("{convert} --continue-after 2")
+      == ended(0, "finished: 2 rows, 1 record, 1 reject")
+    reject = "2,3,\"a quote that is never closed\",\"{rest.replace(`"`, `""`)}\"\n"
+    expect read_file("job/rejects.csv") == "row,line,reason,text\n{reject}"
+  })
+}
+
+// Returns whether the run got as far as its pause.
+fn expect_pause_or_fault(options: Str, row: Int) -> ignorable Bool {
+  result = run_command("{convert} {options}")
+  expect result.exit_code != 0
+  if result.exit_code == 3 {
+    expect result.stderr.ends_with("add --continue-after {row}\n")
+  }
+
+  result.exit_code == 3
+}
+
+test "no fault skips a pause or moves it" with scenarios {
+  set_time_limit(120s)
+  options = "--checkpoint-every 4 --pause-after 2"
+  with_input(two_bad_runs, () => {
+    simulate(() => {
+      expect_pause_or_fault(options, 3)
+      if expect_pause_or_fault(options, 3) {
+        expect_pause_or_fault("{options} --continue-after 3", 6)
+      }
+    })
+
+    // Leave to go on counts only once the job has paused, and the faults may have prevented that.
+    expect run_command("{convert} {options}").exit_code == 3
+    expect_pause("{options} --continue-after 3", 6)
+    expect run_command("{convert} {options} --continue-after 6").exit_code == 0
+    expect run_command("{convert}2").exit_code == 0
+    expect job_files() == job_files("job2")
   })
 }

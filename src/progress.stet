@@ -6,6 +6,7 @@ pub data Progress {
   line_feeds: Size = 0,  // before `offset`
   records: Size = 0,
   rejects: Size = 0,
+  bad_run: Size = 0,  // bad rows since the last good one, or since the last pause
 }
 
 pub type Outcome = record | reject
@@ -18,11 +19,23 @@ pub fn Progress.pass(edit self, row: Scan, outcome: Outcome) {
   claim @offset == old @offset + row.size
   claim @records == old @records + if outcome is :record { 1 } else { 0 }
   claim @rejects == old @rejects + if outcome is :reject { 1 } else { 0 }
+  claim if outcome is :record { @bad_run == 0 } else { @bad_run > old @bad_run }
 
   @offset += row.size
   @line_feeds += row.line_feeds
   match outcome {
-    :record => @records += 1
-    :reject => @rejects += 1
+    :record => {
+      @records += 1
+      @bad_run = 0
+    }
+    :reject => {
+      @rejects += 1
+
+      // Broken quotes may have swallowed many rows, so each of the row's lines counts as one.
+      @bad_run += if row.flaw is none { 1 } else { max(row.line_feeds, 1) }
+    }
   }
 }
+
+// A `pause_after` of 0 never pauses.
+pub fn Progress.must_pause(self, pause_after: Size) -> Bool { 0 < pause_after <= @bad_run }
