@@ -1,8 +1,8 @@
 // These tests run the real main on a simulated machine.
 import json
 import server/scenarios {
-  CommandResult, check_concurrent, power_loss, read_file, remove_file, run_command, set_disk_fault,
-  start_command, wait, wait_for, write_file,
+  CommandResult, check_concurrent, power_loss, read_file, read_file_bytes, remove_file, run_command,
+  set_disk_fault, start_command, wait, wait_for, write_file,
 }
 
 const id_and_note =
@@ -281,5 +281,65 @@ test "no fault skips a pause or moves it" with scenarios {
     expect run_command("{convert} {options} --continue-after 6").exit_code == 0
     expect run_command("{convert}2").exit_code == 0
     expect job_files() == job_files("job2")
+  })
+}
+
+// Rows whose fate is known by construction, so that the model needs no parser.
+table Row      | text: Str         | note_json: Str? | reason: Str? {
+  plain        | "7,a"             | `"a"`           | none
+  many_lines   | "7,\"\n8,b\r\n\"" | `"\n8,b\r\n"`   | none
+  quotes       | `"7",""",é"""`    | `"\",é\""`      | none
+  blank        | ""                | none            | "expected 2 cells, found 1"
+  extra_cell   | "7,a,"            | none            | "expected 2 cells, found 3"
+  two_problems | "\"7\n\","        | none            | "id: expected a 64-bit integer; note: is empty"
+  bare_quote   | `7,a"`            | none            | "a quote in a cell that doesn't start with one"
+  after_quote  | "7,\"a\nb\"c"     | none            | "text after a cell's closing quote"
+  bare_cr      | "7,a\rb"          | none            | "a carriage return with no line feed after it"
+}
+
+test "every row comes out once, in order, wherever the job stops" (
+  rows: List<(Row, Bool)>,
+  block_size: u8,
+  pause_after: u8,
+) with scenarios {
+  var input = "id,note\n", records = "", rejects = "row,line,reason,text\n"
+  for index, (row, ends_with_cr) in rows {
+    if row.note_json is some(note) { records += "\{\"id\":7,\"note\":{note}}\n" }
+    if row.reason is some(reason) {
+      line = input.count("\n") + 1
+      rejects += "{index + 1},{line},\"{reason}\",\"{row.text.replace(`"`, `""`)}\"\n"
+    }
+
+    input += row.text + if ends_with_cr { "\r\n" } else { "\n" }
+  }
+
+  with_input(input, () => {
+    command = "{convert} --checkpoint-every {Int(block_size) + 1} --pause-after {pause_after % 4}"
+    var result = run_command(command)
+    while result.exit_code == 3 {
+      (_, some(row)) = result.stderr.trim().cut_last(' ') else panic("a pause names its row")
+      result = run_command("{command} --continue-after {row}")
+    }
+
+    expect result.exit_code == 0
+    expect read_file("job/records.jsonl") == records
+    expect read_file("job/rejects.csv") == rejects
+  })
+}
+
+test "any bytes at all convert the same way in small blocks as in large" (
+  bytes: List<u8>,
+  block_size: u8,
+) with scenarios {
+  symbols = concat(["7,,\"\"\n\n\r", [0, 0xc3, 0xa9]])
+  body = bytes.map(byte => symbols[Int(byte) % symbols.size])
+  with_input(concat(["id,note\n", body]), () => {
+    expect run_command(
+      "{convert} --pause-after 0 --checkpoint-every {block_size % 8 + 1}"
+    ).exit_code == 0
+    expect run_command("{convert}2 --pause-after 0").exit_code == 0
+    for name in ["records.jsonl", "rejects.csv", "checkpoint.json"] {
+      expect read_file_bytes("job/{name}") == read_file_bytes("job2/{name}")
+    }
   })
 }
