@@ -40,6 +40,15 @@ pub fn Converter.add_rows(self, block: [u8], edit progress: Progress, edit batch
 
 // Converts one row. `text` is its bytes without the line ending.
 pub fn Converter.add_row(self, row: Scan, text: [u8], edit progress: Progress, edit batch: Batch) {
+  // The row is counted once, and goes to the output that it's counted for and not to the other.
+  claim progress.offset == old progress.offset + row.size
+  claim progress.rows() == (old progress).rows() + 1
+  claim if progress.records > old progress.records {
+    batch.records.size > old batch.records.size and batch.rejects == old batch.rejects
+  } else {
+    batch.rejects.size > old batch.rejects.size and batch.records == old batch.records
+  }
+
   size_before = batch.records.size
   reason = if row.flaw is some(flaw) {
     some(copy flaw.message)
@@ -60,9 +69,13 @@ pub fn Converter.add_row(self, row: Scan, text: [u8], edit progress: Progress, e
 
 // Adds the row as a line of JSON. If the row is bad, it returns why, and leaves part of a line.
 fn Converter.add_record(self, text: [u8], edit out: Text) -> Text? {
+  claim out.bytes.starts_with((old out).bytes)
+
   row = text.utf8() else return "not valid UTF-8"
   var reasons = List<Text>()
   count = rows.each_cell(row, @rules.delimiter_byte(), (index, cell) => {
+    invariant out.bytes.starts_with((old out).bytes)
+
     column = @rules.columns.get(index) else return
     out.add(@keys[index])
     if values.add_value(edit out, column, cell) is some(problem) {

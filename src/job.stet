@@ -5,7 +5,7 @@
 import io
 import ./checkpoint { Checkpoint, State }
 import ./converter { Batch, Converter }
-import ./input { Input }
+import ./input { Input, Stamp }
 import ./output { Output }
 import ./progress { Progress }
 import ./rejects
@@ -33,8 +33,22 @@ type Job {
   progress: Progress,
 }
 
+// Whether the checkpoint has been looked for, and either is missing or has these rules and input.
+spec fn found_no_other_job(rules: Rules, input: Stamp) -> Bool {
+  checkpoint.load returned _
+    and (every checkpoint.load(_) returned loaded {
+      if loaded is some(saved) { saved.rules == rules and saved.input == input }
+    })
+}
+
 // Starts the job or resumes it, and returns its last checkpoint.
 pub fn run(take input: Input, rules: Rules, folder_path: Path, settings: Settings) -> Checkpoint {
+  claim before checkpoint.load(_) { io.Folder.lock(shared: false) returned _ }
+
+  // Nothing is written if the folder has a checkpoint for other rules or another input.
+  claim before Output.open(_, _, _) { found_no_other_job(rules, (old input).stamp) }
+  claim before Checkpoint.save(_, _) { found_no_other_job(rules, (old input).stamp) }
+
   folder = io.Folder.open_or_create(folder_path)
   _lock = folder.lock(wait: 0s) catch io.Error { reason: :busy, .. } { fail Busy {} }
   saved = checkpoint.load(folder) else begin(folder, input, rules)
@@ -108,6 +122,17 @@ fn Job.convert(edit self, checkpoint_every: Size) -> Checkpoint {
 }
 
 fn Job.save_checkpoint(self, state: State) -> Checkpoint {
+  // A checkpoint counts all of each output, once that's been synced and the input is seen
+  // unchanged.
+  claim before Checkpoint.save(saved, _) {
+    saved.progress == @progress
+      and saved.records.size == @records.size
+      and saved.rejects.size == @rejects.size
+      and (any io.File.sync(file) returned _ { file.name == @records.file.name })
+      and (any io.File.sync(file) returned _ { file.name == @rejects.file.name })
+      and Input.check_unchanged returned _
+  }
+
   @input.check_unchanged()
   next = Checkpoint {
     state,

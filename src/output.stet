@@ -9,7 +9,7 @@ pub data Mark { size: Size, tail_checksum: u32 }
 pub const empty = Mark { size: 0, tail_checksum: 0 }
 const tail_size = 4096
 
-pub type Output { file: io.File, pub readonly size: Size }
+pub type Output { pub readonly file: io.File, pub readonly size: Size }
 
 // The file doesn't have what the checkpoint says was written to it.
 pub data Altered { name: Text }

@@ -85,11 +85,43 @@ fn Scan.add_ordinary_bytes(edit self, piece: [u8], delimiter: Delimiter) -> Int 
   count
 }
 
+// The plain version of a scan, which takes one byte at a time from `at`. It returns the last place,
+// the first flaw, and where it stopped.
+spec fn plain_scan(
+  place: Place,
+  flaw: Flaw?,
+  piece: [u8],
+  at: Int,
+  delimiter: Delimiter,
+) -> (Place, Flaw?, Int) {
+  require 0 <= at <= piece.size
+  decreases piece.size - at
+
+  if at == piece.size or place is :after_lf | :after_crlf { return (place, flaw, at) }
+  (next, found) = next_place(place, piece[at], delimiter)
+  plain_scan(next, if flaw is none { found } else { flaw }, piece, at + 1, delimiter)
+}
+
 // Scans `piece` up to the end of the row, or all of it if the row goes on.
 pub fn Scan.add(edit self, piece: [u8], delimiter: Delimiter) {
+  claim (@place, @flaw, @size - old @size) == plain_scan(old @place, old @flaw, piece, 0, delimiter)
+
   var at = 0
   while at < piece.size and not @has_ended() {
+    invariant @size == old @size + at
+    invariant plain_scan(@place, @flaw, piece, at, delimiter)
+      == plain_scan(old @place, old @flaw, piece, 0, delimiter)
+
+    spec place = @place
+    spec start = at
     at += @add_ordinary_bytes(piece[at..], delimiter)
+
+    // The plain version passes over the ordinary bytes too.
+    prove every i in start + 1..at + 1 {
+      plain_scan(place, @flaw, piece, start, delimiter)
+        == plain_scan(next_place(place, piece[i - 1], delimiter).0, @flaw, piece, i, delimiter)
+    }
+
     if at == piece.size { break }
     @add_byte(piece[at], delimiter)
     at += 1
