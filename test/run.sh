@@ -1,5 +1,48 @@
 #!/bin/sh
-# Tries the built program, $PROGRAM, in an empty folder.
+# Tries the built program, $PROGRAM, on what a simulated machine can't show. It runs in an empty folder.
 set -eu
 
-"$PROGRAM" --help | grep -q usage
+# Converts a file into the folder `job`, and checks the exit code and the message.
+expect() {
+  expected_code=$1 message=$2
+  shift 2
+  code=0
+  "$PROGRAM" --rules rules.json --job job "$@" 2> err || code=$?
+  if [ "$code" != "$expected_code" ] || ! grep -qF -- "$message" err; then
+    echo "$*: expected $expected_code and '$message', but got $code: $(cat err)"
+    exit 1
+  fi
+}
+
+echo '{"header": false, "columns": [{"name": "id", "type": "integer"}]}' > rules.json
+printf '1\nx\n3\n' > in.csv
+touch -d '2026-01-01 00:00:00.5' in.csv
+expect 3 'add --continue-after 2' in.csv --pause-after 1
+
+# A change of less than a second counts.
+touch -d '2026-01-01 00:00:00.6' in.csv
+expect 4 'modification time changed' in.csv --continue-after 2
+touch -d '2026-01-01 00:00:00.5' in.csv
+
+# The lock is an ordinary flock on the folder.
+exec 9< job
+flock 9
+expect 5 'another run' in.csv --continue-after 2
+exec 9<&-
+
+expect 0 '3 rows, 2 records, 1 reject' in.csv --continue-after 2
+printf '{"id":1}\n{"id":3}\n' | cmp - job/records.jsonl
+
+# A pipe can't be resumed, and is refused without waiting for a writer.
+mkfifo pipe
+expect 1 'pipe' pipe
+
+# An unclosed quote makes one reject of all that follows it, however much that is.
+rm -r job
+{ printf '1\n"'; yes 2 | head -c 100000000; } > in.csv
+expect 3 '2 rows, 1 record, 1 reject' in.csv
+{
+  printf 'row,line,reason,text\n2,2,"a quote that is never closed","""'
+  yes 2 | head -c 100000000
+  printf '"\n'
+} | cmp - job/rejects.csv
