@@ -137,8 +137,8 @@ fn Job.save_checkpoint(self, state: State) -> Checkpoint {
   next = Checkpoint {
     state,
     progress: @progress,
-    records: @records.sync(),
-    rejects: @rejects.sync(),
+    records: @records.sync(@folder),
+    rejects: @rejects.sync(@folder),
     input: @input.stamp,
     rules: @converter.rules,
   }

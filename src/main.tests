@@ -1,8 +1,8 @@
 // These tests run the real main on a simulated machine.
 import json
 import server/scenarios {
-  CommandResult, check_concurrent, power_loss, read_file, read_file_bytes, remove_file, run_command,
-  set_disk_fault, start_command, wait, wait_for, write_file,
+  CommandResult, check_concurrent, main_host, power_loss, read_file, read_file_bytes, remove_file,
+  run_command, set_disk_fault, start_command, wait, wait_for, write_file,
 }
 
 const id_and_note =
@@ -212,6 +212,26 @@ test "an input that changes during a run stops it before the next checkpoint" wi
     expect process.stderr().contains("changed")
     set_disk_fault(:ok)
     expect_refusal("the input's modification time changed")
+  })
+}
+
+type Meddling = cut | rename | remove
+
+test "an output that's cut, renamed or removed during a run stops it" (meddling: Meddling)
+    with scenarios {
+  with_input(sample, () => {
+    set_disk_fault(:slow(1s))
+    process = start_command("{convert} --checkpoint-every 8")
+    wait_for(5m, () => (read_file("job/records.jsonl") else "") != "")
+    main_host().run_function(() => match meddling {
+      :cut => io.open_to_write("job/rejects.csv", durable: false).resize(0)
+      :rename => io.rename("job/rejects.csv", "job/old.csv", durable: false)
+      :remove => io.remove("job/rejects.csv", durable: false)
+    })
+
+    expect process.wait_for_exit(5m) == 1
+    expect process.stderr().contains("rejects.csv")
+    expect process.stderr().contains(if meddling is :remove { "no such file" } else { "changed" })
   })
 }
 

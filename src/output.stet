@@ -9,7 +9,7 @@ pub data Mark { size: Size, tail_checksum: u32 }
 pub const empty = Mark { size: 0, tail_checksum: 0 }
 const tail_size = 4096
 
-pub type Output { pub readonly file: io.File, pub readonly size: Size }
+pub type Output { name: Text, pub readonly file: io.File, pub readonly size: Size }
 
 // The file doesn't have what the checkpoint says was written to it.
 pub data Altered { name: Text }
@@ -24,7 +24,7 @@ pub fn Output.open(folder: io.Folder, name: Str, mark: Mark) -> Output {
   }
 
   if mark_at(file, mark.size) != mark { fail Altered { name } }
-  Output { file, size: mark.size }
+  Output { name, file, size: mark.size }
 }
 
 // Returns none if the file is shorter than `size`.
@@ -39,12 +39,19 @@ pub fn Output.trim(self) { @file.resize(@size) }
 
 pub fn Output.add(edit self, bytes: [u8]) {
   if bytes.is_empty() { return }
+
+  // If someone has cut the file, a write at its old end would leave a hole.
+  if @file.size() != @size { fail @file.error(:changed) }
   @file.write_at(@size, bytes)
   @size += bytes.size
 }
 
 // Makes all that was added durable, and returns the mark for it.
-pub fn Output.sync(self) -> Mark {
+pub fn Output.sync(self, folder: io.Folder) -> Mark {
   @file.sync()
+
+  // If someone has renamed the file, the job mustn't finish as if it were still in place.
+  named = folder.stat(@name) else fail @file.error(:changed)
+  if not named.is_same_file(@file.stat()) { fail @file.error(:changed) }
   mark_at(@file, @size) else fail @file.error(:changed)
 }
