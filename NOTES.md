@@ -16,3 +16,22 @@
 5. No record holds a value that breaks its column's type.
 6. A run of bad rows pauses the job, and it stays paused until someone says to go on.
 7. Two runs never write to one job at the same time.
+
+## Other rules
+- Rows are numbered from 1 without the header. Lines are numbered from 1 with it.
+- A blank line is a row with one empty cell, so it's rejected unless the only column is optional.
+- A quoted empty cell is the same as an unquoted one. Spaces around a value aren't trimmed.
+- A byte-order mark at the start is skipped, and the last row needs no line ending.
+- A row is rejected if it has a quote in an unquoted cell, text after a closing quote, a lone carriage
+  return outside quotes, bytes that aren't UTF-8, or the wrong number of cells. It then gets only
+  that reason. Otherwise it gets a reason for each bad cell.
+- A reject's text leaves out the row's line ending. rejects.csv always has its header.
+- A row with broken quotes or a lone carriage return counts toward a pause once for each line feed
+  in it, and at least once, since it may have swallowed good rows.
+- A job can pause at its last row. `--continue-after` does nothing unless the job is already paused
+  at that row, and the count of bad rows then starts again from 0.
+- Rules are compared by meaning, so reformatting the file is no change. The input may be moved, if it
+  keeps its size and modification time. Both are checked even when the job has finished.
+- A new job is refused in a folder that has an output but no checkpoint. The job's files can't be
+  symbolic links, and the input has to be a regular file.
+- A signal ends the program at once, like a kill. It loses only the work since the last checkpoint.
