@@ -43,6 +43,7 @@ spec fn found_no_other_job(rules: Rules, input: Stamp) -> Bool {
 
 // Starts the job or resumes it, and returns its last checkpoint.
 pub fn run(take input: Input, rules: Rules, folder_path: Path, settings: Settings) -> Checkpoint {
+  claim never uses Checkpoint.save except [begin, Job.save_checkpoint]
   claim before checkpoint.load(_) { io.Folder.lock(shared: false) returned _ }
 
   // Nothing is written if the folder has a checkpoint for other rules or another input.
