@@ -21,6 +21,7 @@
 - Rows are numbered from 1 without the header. Lines are numbered from 1 with it.
 - A blank line is a row with one empty cell, so it's rejected unless the only column is optional.
 - A quoted empty cell is the same as an unquoted one. Spaces around a value aren't trimmed.
+- A timestamp loses any places after the ninth, and a leap second becomes the next second.
 - A byte-order mark at the start is skipped, and the last row needs no line ending.
 - A row is rejected if it has a quote in an unquoted cell, text after a closing quote, a lone carriage
   return outside quotes, bytes that aren't UTF-8, or the wrong number of cells. It then gets only

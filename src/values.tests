@@ -54,6 +54,24 @@ test "timestamps need an offset, and come out in UTC" {
   expect converted(:timestamp, each("2027-01-01T00:30:00", "2027-01-01T24:00:01Z")) is none
 }
 
+test "timestamps may have the forms that exports use, beside RFC 3339's" {
+  expect converted(:timestamp, "2027-01-01T10:00:00+05:30") == `"2027-01-01T04:30:00Z"`
+  expect converted(:timestamp, "2027-01-01T10:00:00+0530") == `"2027-01-01T04:30:00Z"`
+  expect converted(:timestamp, "2027-01-01 10:00:00+00") == `"2027-01-01T10:00:00Z"`
+  expect converted(:timestamp, "2027-01-01 10:00:00-08") == `"2027-01-01T18:00:00Z"`
+  expect converted(:timestamp, "2027-01-01t10:00:00z") == `"2027-01-01T10:00:00Z"`
+
+  ending = each("+5", "+530", "+05:3", "+05:", "+0560", "+24", "+053000", " +00", " UTC")
+  expect converted(:timestamp, "2027-01-01 10:00:00{ending}") is none
+}
+
+test "a timestamp keeps nine places, and a leap second becomes the next second" {
+  expect converted(:timestamp, "2027-01-01T10:00:00.1234567899Z")
+    == `"2027-01-01T10:00:00.123456789Z"`
+  expect converted(:timestamp, "2016-12-31T23:59:60Z") == `"2017-01-01T00:00:00Z"`
+  expect converted(:timestamp, each("2027-01-01T10:00:60Z", "9999-12-31T23:00:00-01")) is none
+}
+
 table Symbol | text: Str {
   zero       | "0"
   seven      | "7"
