@@ -1,4 +1,5 @@
 // What a job saves, so that a later run can take it up.
+import crc
 import io
 import json { Json }
 import ./input { Stamp }
@@ -17,6 +18,7 @@ pub data Checkpoint {
   rejects: Mark,
   input: Stamp,
   rules: Rules,
+  checksum: u32? = none,  // of the other fields. `save` fills it in, and the first release had none
 } where progress.offset <= input.size, "its position is past the end of the input"
 
 Checkpoint is Json { is_saved = true }
@@ -49,12 +51,23 @@ pub fn Checkpoint.may_go_on(self, continue_after: Size?) -> Bool {
   }
 }
 
+// Covers the values and not their layout, so the file may be reformatted.
+fn Checkpoint.expected_checksum(self) -> u32 {
+  crc.crc32c(0, json.encode(Checkpoint { ..self, checksum: none }))
+}
+
 pub fn load(folder: io.Folder) -> Checkpoint? {
   source = folder.read(file_name) catch io.Error { reason: :missing, .. } { return none }
-  json.decode_strict<Checkpoint>(source) catch e { fail Unreadable { reason: "{e}" } }
+  saved = json.decode_strict<Checkpoint>(source) catch e { fail Unreadable { reason: "{e}" } }
+  if saved.checksum is some(checksum) and checksum != saved.expected_checksum() {
+    fail Unreadable { reason: "its checksum doesn't match" }
+  }
+
+  saved
 }
 
 // After a crash, the file has the old checkpoint or the new one.
 pub fn Checkpoint.save(self, folder: io.Folder) {
-  folder.save(file_name, "{json.pretty(json.encode(self))}\n")
+  sealed = Checkpoint { ..self, checksum: @expected_checksum() }
+  folder.save(file_name, "{json.pretty(json.encode(sealed))}\n")
 }

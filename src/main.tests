@@ -135,8 +135,12 @@ fn job_files(folder: Str = "job") -> List<Text?> {
 // Leaves the sample's job as a kill might, with bytes past its checkpoint in both outputs.
 fn leave_interrupted_job() {
   expect run_command(convert).exit_code == 0
-  saved = read_file("job/checkpoint.json") else ""
-  write_file("job/checkpoint.json", saved.replace("finished", "unfinished"))
+  main_host().run_function(() => {
+    folder = io.Folder.open_to_edit("job")
+    saved = checkpoint.load(folder) else panic("the job has run")
+    checkpoint.Checkpoint { ..saved, state: :unfinished }.save(folder)
+  })
+
   write_file("job/records.jsonl", sample_records + "\{\"id\":")
   write_file("job/rejects.csv", sample_rejects + "5,")
 }
@@ -199,6 +203,21 @@ test "outputs with a damaged checkpoint, or none, aren't overwritten" with scena
     expect_refusal(`checkpoint.json is damaged: "state": is needed`)
     remove_file("job/checkpoint.json")
     expect_refusal("records.jsonl is there, but checkpoint.json isn't")
+  })
+}
+
+test "a checkpoint that was edited is refused, even if it still parses" with scenarios {
+  (from, to) = each(
+    (`"offset": 20`, `"offset": 12`),
+    (`"offset": 20,`, ""),
+    (`"paused"`, `"unfinished"`),
+    (`"paused"`, `"finished"`),
+    (`"rejects": 2`, `"rejects": 3`),
+  )
+  with_input(two_bad_runs, () => {
+    expect_pause("--pause-after 2", 3)
+    write_file("job/checkpoint.json", (read_file("job/checkpoint.json") else "").replace(from, to))
+    expect_refusal("checkpoint.json is damaged: its checksum doesn't match")
   })
 }
 

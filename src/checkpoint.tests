@@ -1,0 +1,43 @@
+import system { FakeDisk }
+
+with Fs, Disk, FileInfo, FileControl = FakeDisk.new()
+
+// A paused job's checkpoint as the first release wrote it, but for its spaces and its last brace.
+const fields = concat([
+  `{"state":"paused",`,
+  `"progress":{"offset":20,"line_feeds":4,"records":1,"rejects":2,"bad_run":2},`,
+  `"records":{"size":20,"tail_checksum":423238932},`,
+  `"rejects":{"size":107,"tail_checksum":2000579665},`,
+  `"input":{"size":36,"modified":"1799216837946188501"},`,
+  `"rules":{"columns":[{"name":"id","type":"integer","optional":false}],`,
+  `"delimiter":",","header":true}`,
+])
+
+const with_checksum = concat([fields, `,"checksum":462607949}`])
+
+fn load_from(contents: [u8]) -> Checkpoint? {
+  Fs.files["job/{file_name}"] = contents
+  load(io.Folder.open_to_read("job"))
+}
+
+// If this fails, a new release would refuse the jobs that are under way.
+test "the checkpoints of earlier releases are read, and get a checksum when they're saved" {
+  saved = load_from(each(concat([fields, "}"]), with_checksum)) else panic("it's there")
+  expect saved.state == :paused and saved.progress.offset == 20
+
+  folder = io.Folder.open_to_edit("job")
+  saved.save(folder)
+  expect folder.read_text(file_name).words().list().join("").bytes == with_checksum
+}
+
+test "no flipped bit or lost byte makes a checkpoint that's believed" {
+  for at in 0..with_checksum.size {
+    for bit in 0..8 {
+      var damaged = copy with_checksum
+      damaged[at] ^= u8(1 << bit)
+      expect load_from(damaged) fails Unreadable { .. }
+    }
+
+    expect load_from(concat([with_checksum[..at], with_checksum[at + 1..]])) fails Unreadable { .. }
+  }
+}
