@@ -35,6 +35,8 @@
   keeps its size and modification time. Both are checked even when the job has finished.
 - A checkpoint with no checksum, as the first release wrote, is still believed, so that an upgrade
   doesn't lose a job that's under way. The next save adds one.
+- Bytes past an output's checkpoint are trimmed when the job goes on. If it has finished, they mean
+  that the output was altered, and the run is refused.
 - A new job is refused in a folder that has an output but no checkpoint. The job's files can't be
   symbolic links, and the input has to be a regular file.
 - A signal ends the program at once, like a kill. It loses only the work since the last checkpoint.

@@ -61,6 +61,11 @@ pub fn run(take input: Input, rules: Rules, folder_path: Path, settings: Setting
   // Both outputs are checked before either is trimmed.
   records = Output.open(folder, records_name, saved.records)
   rejects = Output.open(folder, rejects_name, saved.rejects)
+  if saved.state is :finished {
+    records.check_nothing_follows()
+    rejects.check_nothing_follows()
+  }
+
   if not saved.may_go_on(settings.continue_after) { return saved }
 
   var job = Job {

@@ -196,6 +196,15 @@ test "resuming is refused if an output was cut, edited or removed" with scenario
   })
 }
 
+test "a finished job isn't reported as finished once an output has grown" with scenarios {
+  (name, contents) = each(("records.jsonl", sample_records), ("rejects.csv", sample_rejects))
+  with_input(sample, () => {
+    expect run_command(convert).exit_code == 0
+    write_file("job/{name}", contents + contents)
+    expect_refusal("{name} is missing or was altered")
+  })
+}
+
 test "outputs with a damaged checkpoint, or none, aren't overwritten" with scenarios {
   with_input(sample, () => {
     leave_interrupted_job()
@@ -251,6 +260,21 @@ test "an output that's cut, renamed or removed during a run stops it" (meddling:
     expect process.wait_for_exit(5m) == 1
     expect process.stderr().contains("rejects.csv")
     expect process.stderr().contains(if meddling is :remove { "no such file" } else { "changed" })
+  })
+}
+
+test "an output that grows after its last write stops the run" with scenarios {
+  with_input("id,note\n1,a\nx,b\nx,c\nx,d\n", () => {
+    set_disk_fault(:slow(1s))
+    process = start_command("{convert} --checkpoint-every 4")
+    wait_for(5m, () => (read_file("job/records.jsonl") else "") != "")
+    main_host().run_function(() => io.open_to_write("job/records.jsonl", durable: false).add("1\n"))
+    expect process.wait_for_exit(5m) == 1
+    expect process.stderr().contains("records.jsonl") and process.stderr().contains("changed")
+
+    set_disk_fault(:ok)
+    expect run_command(convert).exit_code == 0
+    expect read_file("job/records.jsonl") == "\{\"id\":1,\"note\":\"a\"}\n"
   })
 }
 

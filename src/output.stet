@@ -34,6 +34,11 @@ fn mark_at(file: io.File, size: Size) -> Mark? {
   Mark { size, tail_checksum: crc.crc32c(0, tail) }
 }
 
+// For a finished job, which no run has written past its last checkpoint.
+pub fn Output.check_nothing_follows(self) {
+  if @file.size() != @size { fail Altered { name: @name } }
+}
+
 // Drops what an earlier run wrote after its last checkpoint.
 pub fn Output.trim(self) { @file.resize(@size) }
 
@@ -50,8 +55,8 @@ pub fn Output.add(edit self, bytes: [u8]) {
 pub fn Output.sync(self, folder: io.Folder) -> Mark {
   @file.sync()
 
-  // If someone has renamed the file, the job mustn't finish as if it were still in place.
+  // If someone has renamed the file or added to it, the job mustn't finish as if they hadn't.
   named = folder.stat(@name) else fail @file.error(:changed)
-  if not named.is_same_file(@file.stat()) { fail @file.error(:changed) }
+  if not named.is_same_file(@file.stat()) or named.size != @size { fail @file.error(:changed) }
   mark_at(@file, @size) else fail @file.error(:changed)
 }
