@@ -113,10 +113,24 @@ fn Job.end_pause(edit self) {
   _ = @save_checkpoint(:unfinished)
 }
 
+// Whether a kill at `offset` would lose less than `limit` bytes of work, in a run that began at
+// `start`.
+spec fn loses_less_than(limit: Int, start: Int, offset: Int) -> Bool {
+  (Checkpoint.save never called and offset - start < limit)
+    or (last Checkpoint.save(saved) returned _ and offset - saved.progress.offset < limit)
+}
+
 // Converts rows until the job pauses or finishes.
 fn Job.convert(edit self, checkpoint_every: Size) -> Checkpoint {
+  // No block is begun once an interval has gone by without a checkpoint.
+  claim before Job.convert_block(job, _) {
+    loses_less_than(max(checkpoint_every, 1), old @progress.offset, job.progress.offset)
+  }
+
   var batch = Batch {}, saved_offset = @progress.offset
   loop {
+    invariant loses_less_than(1, old @progress.offset, saved_offset)
+
     if @progress.must_pause(@converter.pause_after) { return @save_checkpoint(:paused) }
     if @progress.offset == @input.stamp.size { return @save_checkpoint(:finished) }
     if @progress.offset - saved_offset >= checkpoint_every {

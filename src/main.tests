@@ -1,8 +1,8 @@
 // These tests run the real main on a simulated machine.
 import json
 import server/scenarios {
-  CommandResult, check_concurrent, main_host, power_loss, read_file, read_file_bytes, remove_file,
-  run_command, set_disk_fault, start_command, wait, wait_for, write_file,
+  CommandResult, check_concurrent, kill, main_host, power_loss, read_file, read_file_bytes,
+  remove_file, run_command, set_disk_fault, start_command, wait, wait_for, write_file,
 }
 
 const id_and_note =
@@ -113,6 +113,30 @@ test "kills, power cuts and disk faults don't change the output" with scenarios 
     expect run_command(command) == ended(0, "finished: 4 rows, 2 records, 2 rejects")
     power_loss()
     expect_sample_output()
+  })
+}
+
+// Returns the number of rows that the checkpoint counts.
+fn saved_rows() -> Int {
+  source = read_file("job/checkpoint.json") else return 0
+  json.decode<checkpoint.Checkpoint>(source).progress.rows()
+}
+
+fn written_records() -> Int { (read_file("job/records.jsonl") else "").count("\n") }
+
+test "a kill loses less than two intervals' work, early or late in a job" with scenarios {
+  interval = 100  // rows, of 4 bytes each
+  command = "{convert} --checkpoint-every {4 * interval}"
+  with_input("id,note\n" + "1,a\n".repeat(2000), () => {
+    set_disk_fault(:slow(1s))
+    for rows in [250, 1500, 1900] {
+      _ = start_command(command)
+      wait_for(10m, () => written_records() >= rows)
+      kill()
+      expect written_records() - saved_rows() < 2 * interval
+    }
+
+    expect run_command(command) == ended(0, "finished: 2,000 rows, 2,000 records, 0 rejects")
   })
 }
 

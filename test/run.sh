@@ -46,3 +46,15 @@ expect 3 '2 rows, 1 record, 1 reject' in.csv
   yes 2 | head -c 100000000
   printf '"\n'
 } | cmp - job/rejects.csv
+
+# By default there's a checkpoint at each 64M of input. A limit on a file's size, in blocks of 512
+# bytes, stops this job at 150M of records, which is about 140M of input.
+rm -r job
+echo '{"header": false, "columns": [{"name": "a", "type": "text"}]}' > rules.json
+yes "$(printf '%0127d' 0)" | head -c 200000000 > in.csv
+if (ulimit -c 0; ulimit -f 307200; "$PROGRAM" in.csv --rules rules.json --job job) 2> err; then
+  echo "the limit didn't stop the job"
+  exit 1
+fi
+grep -q '"offset": 134217728,' job/checkpoint.json
+expect 0 '1,562,500 rows, 1,562,500 records' in.csv
