@@ -28,6 +28,8 @@ pub fn Converter.new(rules: Rules, pause_after: Size) -> Converter {
 // Converts the rows that end within `block`, which starts at `progress.offset`. It stops at the
 // very row that calls for a pause, so where a job pauses doesn't depend on where its blocks fall.
 pub fn Converter.add_rows(self, block: [u8], edit progress: Progress, edit batch: Batch) {
+  claim if progress.offset == old progress.offset { progress == old progress }
+
   var at = 0
   while not progress.must_pause(@pause_after) {
     var row = Scan {}

@@ -41,6 +41,21 @@ spec fn found_no_other_job(rules: Rules, input: Stamp) -> Bool {
     })
 }
 
+// Whether the job was found paused.
+spec fn found_pause() -> Bool {
+  any checkpoint.load(_) returned some(saved) { saved.state is :paused }
+}
+
+// Whether the job was found neither finished nor at a pause other than the one that's named.
+spec fn found_work_to_do(continue_after: Size?) -> Bool {
+  every checkpoint.load(_) returned loaded {
+    if loaded is some(saved) {
+      saved.state is :unfinished
+        or (saved.state is :paused and continue_after is some(row) and row == saved.progress.rows())
+    }
+  }
+}
+
 // Starts the job or resumes it, and returns its last checkpoint.
 pub fn run(take input: Input, rules: Rules, folder_path: Path, settings: Settings) -> Checkpoint {
   claim never uses Checkpoint.save except [begin, Job.save_checkpoint]
@@ -49,6 +64,20 @@ pub fn run(take input: Input, rules: Rules, folder_path: Path, settings: Setting
   // Nothing is written if the folder has a checkpoint for other rules or another input.
   claim before Output.open(_, _, _) { found_no_other_job(rules, (old input).stamp) }
   claim before Checkpoint.save(_, _) { found_no_other_job(rules, (old input).stamp) }
+
+  // Nor if the job has finished, or is at a pause that hasn't been named.
+  claim before io.File.write_at(_, _, _) { found_work_to_do(settings.continue_after) }
+  claim before io.File.resize(_, _) { found_work_to_do(settings.continue_after) }
+  claim before Checkpoint.save(_, _) { found_work_to_do(settings.continue_after) }
+
+  // The end of a pause is saved before any more is converted.
+  claim before Job.convert(_, _) {
+    if found_pause() {
+      last Checkpoint.save(saved) returned _
+        and saved.state is :unfinished
+        and saved.progress.bad_run == 0
+    }
+  }
 
   folder = io.Folder.open_or_create(folder_path)
   _lock = folder.lock(wait: 0s) catch io.Error { reason: :busy, .. } { fail Busy {} }
@@ -125,6 +154,18 @@ fn Job.convert(edit self, checkpoint_every: Size) -> Checkpoint {
   // No block is begun once an interval has gone by without a checkpoint.
   claim before Job.convert_block(job, _) {
     loses_less_than(max(checkpoint_every, 1), old @progress.offset, job.progress.offset)
+  }
+
+  // No row is converted after a run of bad ones, and the job pauses then and only then.
+  claim before Progress.pass(before, _, _) { not before.must_pause(old @converter.pause_after) }
+  claim if succeeds {
+    (last Checkpoint.save(saved) returned _ and saved == result)
+      and result.progress == @progress
+      and if 0 < @converter.pause_after <= @progress.bad_run {
+        result.state is :paused
+      } else {
+        result.state is :finished and @progress.offset == @input.stamp.size
+      }
   }
 
   var batch = Batch {}, saved_offset = @progress.offset

@@ -329,6 +329,18 @@ test "a run of bad rows pauses the job until that pause is named" with scenarios
   })
 }
 
+test "a pause that has been inspected doesn't come back after a kill" with scenarios {
+  with_input(two_bad_runs, () => {
+    expect_pause("--pause-after 2", 3)
+    set_disk_fault(:slow(1s))
+    _ = start_command("{convert} --pause-after 2 --continue-after 3")
+    wait_for(5m, () => written_records() == 2)
+    kill()
+    expect saved_rows() == 3
+    expect_pause("--pause-after 2", 6)
+  })
+}
+
 test "a quote that swallows the rest of the input pauses the job" with scenarios {
   rest = "2,\"a\n" + "3,b\n".repeat(99)
   with_input("id,note\n1,a\n{rest}", () => {

@@ -20,6 +20,7 @@ pub fn Progress.pass(edit self, row: Scan, outcome: Outcome) {
   claim @records == old @records + if outcome is :record { 1 } else { 0 }
   claim @rejects == old @rejects + if outcome is :reject { 1 } else { 0 }
   claim if outcome is :record { @bad_run == 0 } else { @bad_run > old @bad_run }
+  claim if outcome is :reject and row.flaw is none { @bad_run == old @bad_run + 1 }
 
   @offset += row.size
   @line_feeds += row.line_feeds
@@ -38,4 +39,8 @@ pub fn Progress.pass(edit self, row: Scan, outcome: Outcome) {
 }
 
 // A `pause_after` of 0 never pauses.
-pub fn Progress.must_pause(self, pause_after: Size) -> Bool { 0 < pause_after <= @bad_run }
+pub fn Progress.must_pause(self, pause_after: Size) -> Bool {
+  claim result == (pause_after != 0 and @bad_run >= pause_after)
+
+  0 < pause_after <= @bad_run
+}
