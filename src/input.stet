@@ -10,7 +10,7 @@ pub type BlockSize = Size where it >= 1
 // What tells one version of the input from another.
 pub data Stamp { size: Size, modified: FileTime }
 
-pub type Input { file: io.File, pub readonly stamp: Stamp, block_size: BlockSize }
+pub type Input { pub readonly file: io.File, pub readonly stamp: Stamp, block_size: BlockSize }
 pub data BadHeader { reason: Text }
 
 const byte_order_mark = "\u{feff}"
@@ -31,19 +31,39 @@ pub fn Input.check_unchanged(self) {
   if stamp_of(@file) != @stamp { fail @file.error(:changed) }
 }
 
+// Whether `contents` has the stamp's size, and agrees with every read of the input so far.
+pub spec fn Input.holds(self, contents: [u8]) -> Bool {
+  contents.size == @stamp.size and io.holds(@file.name, contents)
+}
+
 fn Input.read(self, at: Size, size: Size) -> List<u8> {
   @file.read_exact(at, size) else fail @file.error(:changed)
 }
 
 // Reads a block, or what there is of one before `end`.
 pub fn Input.read_block(self, at: Size, end: Size) -> List<u8> {
+  claim if succeeds { result.size == min(@block_size, end - at) }
+  claim every contents: List<u8> {
+    if succeeds and @holds(contents) and at <= contents.size { appears_at(contents, result, at) }
+  }
+
   @read(at, min(@block_size, end - at))
 }
 
 // Scans the row that starts at `at` to its end, with only a block in memory.
 pub fn Input.scan_row(self, at: Size, delimiter: Delimiter) -> Scan {
+  claim every contents: List<u8> {
+    if succeeds and @holds(contents) and at < contents.size {
+      result.has_found(contents, at, delimiter)
+    }
+  }
+
   var row = Scan {}
   while not row.has_ended() and at + row.size < @stamp.size {
+    invariant every contents: List<u8> {
+      if @holds(contents) and at < contents.size { row.is_within(contents, at, delimiter) }
+    }
+
     row.add(@read_block(at + row.size, @stamp.size), delimiter)
   }
 
@@ -54,6 +74,19 @@ pub fn Input.scan_row(self, at: Size, delimiter: Delimiter) -> Scan {
 // Reads a row that `scan_row` found, without its line ending. The bytes are scanned again, since
 // they may have changed, and splitting them into cells relies on the scan.
 pub fn Input.read_row(self, at: Size, row: Scan, delimiter: Delimiter) -> List<u8> {
+  claim every contents: List<u8> {
+    if succeeds and @holds(contents) and row.has_found(contents, at, delimiter) {
+      result == rows.row_at(contents, at, delimiter).text
+    }
+  }
+
+  // Even if the file has changed, these are the bytes of a row that scans as `row` did.
+  claim if succeeds {
+    any Input.read(_, _, _) returned got {
+      row.size == got.size and row.is_within(got, 0, delimiter) and got.starts_with(result)
+    }
+  }
+
   var bytes = @read(at, row.size), again = Scan {}
   again.add(bytes, delimiter)
   if again != row { fail @file.error(:changed) }

@@ -1,4 +1,5 @@
 // Finds where the rows and cells of delimited text end. Quoting follows RFC 4180.
+part proofs/rows
 
 pub type Delimiter = Ascii where it != '"' and it != '\r' and it != '\n'
 
@@ -96,31 +97,84 @@ spec fn plain_scan(
 ) -> (Place, Flaw?, Int) {
   require 0 <= at <= piece.size
   decreases piece.size - at
+  claim at <= result.2 <= piece.size
+  claim result.2 == piece.size or result.0 is :after_lf | :after_crlf
 
   if at == piece.size or place is :after_lf | :after_crlf { return (place, flaw, at) }
   (next, found) = next_place(place, piece[at], delimiter)
   plain_scan(next, if flaw is none { found } else { flaw }, piece, at + 1, delimiter)
 }
 
+// What a scan of the whole input finds out about one row.
+pub spec data Row { text: [u8], flaw: Flaw?, size: Int, line_feeds: Int }
+
+spec fn ending_size(place: Place) -> Int {
+  if place is :after_crlf { 2 } else if place is :after_lf { 1 } else { 0 }
+}
+
+// The row that starts at `start`, by the plain version.
+pub spec fn row_at(input: [u8], start: Int, delimiter: Delimiter) -> Row {
+  require 0 <= start < input.size
+  claim result.text.size <= result.size and 0 < result.size <= input.size - start
+
+  (place, flaw, end) = plain_scan(:cell_start, none, input, start, delimiter)
+  Row {
+    text: input[start..max(end - ending_size(place), start)],
+    flaw: if place is :quoted {
+      some(Flaw.unclosed_quote)
+    } else if place is :after_cr and flaw is none {
+      some(Flaw.bare_cr)
+    } else {
+      flaw
+    },
+    size: end - start,
+    line_feeds: input[start..end].count_of('\n'),
+  }
+}
+
+// Whether this scan has taken the first bytes of the row that starts at `start`, in any pieces.
+pub spec fn Scan.is_within(self, input: [u8], start: Int, delimiter: Delimiter) -> Bool {
+  0 <= start <= start + @size <= input.size
+    and plain_scan(@place, @flaw, input, start + @size, delimiter)
+      == plain_scan(:cell_start, none, input, start, delimiter)
+    and @line_feeds == input[start..start + @size].count_of('\n')
+}
+
+// Whether this scan has found the row that starts at `start`.
+pub spec fn Scan.has_found(self, input: [u8], start: Int, delimiter: Delimiter) -> Bool {
+  if not 0 <= start < input.size { return false }
+  row = row_at(input, start, delimiter)
+  @size == row.size
+    and @flaw == row.flaw
+    and @line_feeds == row.line_feeds
+    and row.text == input[start..start + max(@size - ending_size(@place), 0)]
+}
+
 // Scans `piece` up to the end of the row, or all of it if the row goes on.
 pub fn Scan.add(edit self, piece: [u8], delimiter: Delimiter) {
   claim (@place, @flaw, @size - old @size) == plain_scan(old @place, old @flaw, piece, 0, delimiter)
+  claim @line_feeds == old @line_feeds + piece[..@size - old @size].count_of('\n')
+  claim every input: List<u8>, start: Int {
+    if (old self).is_within(input, start, delimiter)
+        and appears_at(input, piece, start + old @size) {
+      @is_within(input, start, delimiter)
+    }
+  } by {
+    piece_is_part(old @place, old @flaw, piece, 0, input, start + old @size, delimiter)
+    line_feeds_add_up(input, start, start + old @size, piece, @size - old @size)
+  }
 
   var at = 0
   while at < piece.size and not @has_ended() {
     invariant @size == old @size + at
+    invariant @line_feeds == old @line_feeds + piece[..at].count_of('\n')
     invariant plain_scan(@place, @flaw, piece, at, delimiter)
       == plain_scan(old @place, old @flaw, piece, 0, delimiter)
 
     spec place = @place
-    spec start = at
+    spec from = at
     at += @add_ordinary_bytes(piece[at..], delimiter)
-
-    // The plain version passes over the ordinary bytes too.
-    prove every i in start + 1..at + 1 {
-      plain_scan(place, @flaw, piece, start, delimiter)
-        == plain_scan(next_place(place, piece[i - 1], delimiter).0, @flaw, piece, i, delimiter)
-    }
+    proof passes_ordinary_bytes(place, @flaw, piece, from, at, delimiter)
 
     if at == piece.size { break }
     @add_byte(piece[at], delimiter)
