@@ -1,6 +1,7 @@
 // Turns rows into records and rejects. It uses no files: what it writes for a row depends only on
 // the rules, the row and the progress before it, which is why a resumed job writes the same bytes.
 import json
+import ./ledger { Entry, Fate, position_of }
 import ./progress { Progress }
 import ./rejects
 import ./rows { Scan }
@@ -8,13 +9,18 @@ import ./rules { Column, Rules }
 import ./values
 
 // Output that hasn't been written to its files yet.
-pub data Batch { records: Text = "", rejects: List<u8> = [] }
+pub data Batch {
+  records: Text = "",
+  rejects: List<u8> = [],
+  entries: ProofOnly<List<Entry>> = proof_only([]),
+}
 
 pub type Converter {
   pub readonly rules: Rules,
   pub readonly pause_after: Size,
   keys: List<Text>,  // what comes before each column's value in a record
 }
+  claim every key in @keys { key.bytes.count_of('\n') == 0 }
 
 pub fn Converter.new(rules: Rules, pause_after: Size) -> Converter {
   var keys = List<Text>()
@@ -51,6 +57,16 @@ pub fn Converter.add_row(self, row: Scan, text: [u8], edit progress: Progress, e
     batch.rejects.size > old batch.rejects.size and batch.records == old batch.records
   }
 
+  // It makes one entry, and adds that entry's bytes to what the batch had.
+  claim batch.entries.last() is some(entry)
+    and batch.entries == old batch.entries + [entry]
+    and entry.at == position_of(old progress)
+    and entry.end() == position_of(progress)
+    and entry.row == row.with_text(text)
+    and entry.is_sound()
+    and batch.records.bytes == (old batch.records).bytes + entry.record()
+    and batch.rejects == old batch.rejects + entry.reject()
+
   size_before = batch.records.size
   reason = if row.flaw is some(flaw) {
     some(copy flaw.message)
@@ -58,6 +74,14 @@ pub fn Converter.add_row(self, row: Scan, text: [u8], edit progress: Progress, e
     @add_record(text, edit batch.records)
   }
 
+  spec fate = if reason is some(why) {
+    Fate.reject(why.bytes)
+  } else {
+    Fate.record(batch.records.bytes[size_before..])
+  }
+
+  spec entry = Entry { at: position_of(progress), row: row.with_text(text), fate }
+  batch.entries = proof_only(batch.entries + [entry])
   if reason is some(why) {
     batch.records.truncate(size_before)
     rejects.start(edit batch.rejects, progress, why)
@@ -72,11 +96,16 @@ pub fn Converter.add_row(self, row: Scan, text: [u8], edit progress: Progress, e
 // Adds the row as a line of JSON. If the row is bad, it returns why, and leaves part of a line.
 fn Converter.add_record(self, text: [u8], edit out: Text) -> Text? {
   claim out.bytes.starts_with((old out).bytes)
+  claim if result is none {
+    out.bytes.count_of('\n') == (old out).bytes.count_of('\n') + 1
+      and out.bytes.last() == some('\n')
+  }
 
   row = text.utf8() else return "not valid UTF-8"
   var reasons = List<Text>()
   count = rows.each_cell(row, @rules.delimiter_byte(), (index, cell) => {
     invariant out.bytes.starts_with((old out).bytes)
+    invariant out.bytes.count_of('\n') == (old out).bytes.count_of('\n')
 
     column = @rules.columns.get(index) else return
     out.add(@keys[index])

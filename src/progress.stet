@@ -17,6 +17,7 @@ pub fn Progress.rows(self) -> Int { @records + @rejects }
 // Moves past a row, and counts it once.
 pub fn Progress.pass(edit self, row: Scan, outcome: Outcome) {
   claim @offset == old @offset + row.size
+  claim @line_feeds == old @line_feeds + row.line_feeds
   claim @records == old @records + if outcome is :record { 1 } else { 0 }
   claim @rejects == old @rejects + if outcome is :reject { 1 } else { 0 }
   claim if outcome is :record { @bad_run == 0 } else { @bad_run > old @bad_run }

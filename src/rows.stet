@@ -132,6 +132,10 @@ pub spec fn row_at(input: [u8], start: Int, delimiter: Delimiter) -> Row {
   }
 }
 
+pub spec fn Scan.with_text(self, text: [u8]) -> Row {
+  Row { text, flaw: @flaw, size: @size, line_feeds: @line_feeds }
+}
+
 // Whether this scan has taken the first bytes of the row that starts at `start`, in any pieces.
 pub spec fn Scan.is_within(self, input: [u8], start: Int, delimiter: Delimiter) -> Bool {
   0 <= start <= start + @size <= input.size

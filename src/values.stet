@@ -11,6 +11,7 @@ const zero = ascii_set("0")
 // Adds the cell's value to `out`. If the cell has a problem, it adds nothing and returns that.
 pub fn add_value(edit out: Text, column: Column, cell: Str) -> Problem? {
   claim out.bytes.starts_with((old out).bytes)
+  claim out.bytes.count_of('\n') == (old out).bytes.count_of('\n')
 
   if cell.is_empty() {
     if not column.is_optional { return :missing }

@@ -1,0 +1,60 @@
+// What "every row exactly once" means. This is only for proofs, and none of it runs.
+//
+// Converting a row makes one entry. The claims say that the entries are the input's rows, with no
+// gap or overlap, and that the outputs have the entries' bytes and no others.
+import ./progress { Progress }
+import ./rejects
+import ./rows { Row }
+
+// A job's progress, without its run of bad rows.
+pub spec data Position { offset: Int, line_feeds: Int, records: Int, rejects: Int }
+
+pub spec fn position_of(progress: Progress) -> Position {
+  Position {
+    offset: progress.offset,
+    line_feeds: progress.line_feeds,
+    records: progress.records,
+    rejects: progress.rejects,
+  }
+}
+
+pub spec type Fate = record(line: [u8]) | reject(reason: [u8])
+pub spec data Entry { at: Position, row: Row, fate: Fate }
+
+// The position after the row, which is counted once.
+pub spec fn Entry.end(self) -> Position {
+  Position {
+    offset: @at.offset + @row.size,
+    line_feeds: @at.line_feeds + @row.line_feeds,
+    records: @at.records + if @fate is :record(_) { 1 } else { 0 },
+    rejects: @at.rejects + if @fate is :reject(_) { 1 } else { 0 },
+  }
+}
+
+// What the row adds to the records.
+pub spec fn Entry.record(self) -> [u8] {
+  match @fate {
+    :record(line) => line
+    :reject(_) => []
+  }
+}
+
+// What the row adds to the rejects.
+pub spec fn Entry.reject(self) -> [u8] {
+  match @fate {
+    :record(_) => []
+    :reject(reason) => {
+      rejects.opening(@at.records + @at.rejects + 1, @at.line_feeds + 1, reason)
+        + rejects.escaped(@row.text)
+        + rejects.closing.bytes
+    }
+  }
+}
+
+// A record is exactly one line, and a row with a flaw is rejected for it.
+pub spec fn Entry.is_sound(self) -> Bool {
+  match @fate {
+    :record(line) => @row.flaw is none and line.count_of('\n') == 1 and line.last() == some('\n')
+    :reject(reason) => if @row.flaw is some(flaw) { reason == flaw.message.bytes } else { true }
+  }
+}
