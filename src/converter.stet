@@ -1,7 +1,7 @@
 // Turns rows into records and rejects. It uses no files: what it writes for a row depends only on
 // the rules, the row and the progress before it, which is why a resumed job writes the same bytes.
 import json
-import ./ledger { Entry, Fate, position_of }
+import ./ledger { Entry, Fate, are_from, is_chain, position_of, records_of, rejects_of }
 import ./progress { Progress }
 import ./rejects
 import ./rows { Scan }
@@ -13,6 +13,17 @@ pub data Batch {
   records: Text = "",
   rejects: List<u8> = [],
   entries: ProofOnly<List<Entry>> = proof_only([]),
+}
+
+pub spec fn Batch.is_empty(self) -> Bool {
+  @records.size == 0 and @rejects.size == 0 and @entries.size == 0
+}
+
+// Whether the batch has one entry for each row between two points, and the bytes of just those.
+pub spec fn Batch.covers(self, from: Progress, to: Progress) -> Bool {
+  is_chain(@entries, position_of(from), position_of(to))
+    and @records.bytes == records_of(@entries)
+    and @rejects == rejects_of(@entries)
 }
 
 pub type Converter {
@@ -34,10 +45,26 @@ pub fn Converter.new(rules: Rules, pause_after: Size) -> Converter {
 // Converts the rows that end within `block`, which starts at `progress.offset`. It stops at the
 // very row that calls for a pause, so where a job pauses doesn't depend on where its blocks fall.
 pub fn Converter.add_rows(self, block: [u8], edit progress: Progress, edit batch: Batch) {
-  claim if progress.offset == old progress.offset { progress == old progress }
+  proved require batch.is_empty()
+  claim batch.covers(old progress, progress)
+  claim old progress.offset <= progress.offset <= old progress.offset + block.size
+  claim if progress.offset == old progress.offset { progress == old progress and batch.is_empty() }
+  claim every input: List<u8> {
+    if appears_at(input, block, old progress.offset) {
+      are_from(batch.entries, input, @rules.delimiter_byte())
+    }
+  }
 
   var at = 0
   while not progress.must_pause(@pause_after) {
+    invariant progress.offset == old progress.offset + at
+    invariant batch.covers(old progress, progress)
+    invariant every input: List<u8> {
+      if appears_at(input, block, old progress.offset) {
+        are_from(batch.entries, input, @rules.delimiter_byte())
+      }
+    }
+
     var row = Scan {}
     row.add(block[at..], @rules.delimiter_byte())
     if not row.has_ended() { return }

@@ -170,6 +170,7 @@ fn Job.convert(edit self, checkpoint_every: Size) -> Checkpoint {
 
   var batch = Batch {}, saved_offset = @progress.offset
   loop {
+    invariant batch.is_empty()
     invariant loses_less_than(1, old @progress.offset, saved_offset)
 
     if @progress.must_pause(@converter.pause_after) { return @save_checkpoint(:paused) }
@@ -211,6 +212,9 @@ fn Job.save_checkpoint(self, state: State) -> Checkpoint {
 // Converts at least one row. The row that the block cuts off is read again with the next block, so
 // that nothing but the progress is carried from one call to the next.
 fn Job.convert_block(edit self, edit batch: Batch) {
+  proved require batch.is_empty()
+  claim if succeeds { batch.is_empty() }
+
   start = @progress.offset
   @converter.add_rows(@input.read_block(start, @input.stamp.size), edit @progress, edit batch)
   if @progress.offset == start { @convert_long_row(edit batch) }
@@ -247,4 +251,5 @@ fn Job.write(edit self, edit batch: Batch) {
   @rejects.add(batch.rejects)
   batch.records.clear()
   batch.rejects.clear()
+  batch.entries = proof_only([])
 }

@@ -4,7 +4,7 @@
 // gap or overlap, and that the outputs have the entries' bytes and no others.
 import ./progress { Progress }
 import ./rejects
-import ./rows { Row }
+import ./rows { Delimiter, Row }
 
 // A job's progress, without its run of bad rows.
 pub spec data Position { offset: Int, line_feeds: Int, records: Int, rejects: Int }
@@ -57,4 +57,22 @@ pub spec fn Entry.is_sound(self) -> Bool {
     :record(line) => @row.flaw is none and line.count_of('\n') == 1 and line.last() == some('\n')
     :reject(reason) => if @row.flaw is some(flaw) { reason == flaw.message.bytes } else { true }
   }
+}
+
+pub spec fn records_of(entries: [Entry]) -> [u8] { entries.flat_map(entry => entry.record()) }
+pub spec fn rejects_of(entries: [Entry]) -> [u8] { entries.flat_map(entry => entry.reject()) }
+
+// Whether the entries are sound, and lead from one position to the other with no gap or overlap.
+pub spec fn is_chain(entries: [Entry], from: Position, to: Position) -> Bool {
+  last = entries.last() else return from == to
+  is_chain(entries[..entries.size - 1], from, last.at) and last.is_sound() and last.end() == to
+}
+
+// Whether the entry has the row that the input has at its position.
+pub spec fn Entry.is_from(self, input: [u8], delimiter: Delimiter) -> Bool {
+  0 <= @at.offset < input.size and @row == rows.row_at(input, @at.offset, delimiter)
+}
+
+pub spec fn are_from(entries: [Entry], input: [u8], delimiter: Delimiter) -> Bool {
+  every entry in entries { entry.is_from(input, delimiter) }
 }
