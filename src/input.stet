@@ -52,6 +52,7 @@ pub fn Input.read_block(self, at: Size, end: Size) -> List<u8> {
 
 // Scans the row that starts at `at` to its end, with only a block in memory.
 pub fn Input.scan_row(self, at: Size, delimiter: Delimiter) -> Scan {
+  claim if succeeds and at < @stamp.size { 0 < result.size <= @stamp.size - at }
   claim every contents: List<u8> {
     if succeeds and @holds(contents) and at < contents.size {
       result.has_found(contents, at, delimiter)

@@ -6,9 +6,11 @@ import io
 import ./checkpoint { Checkpoint, State }
 import ./converter { Batch, Converter }
 import ./input { Input, Stamp }
+import ./ledger { Entry, Fate, are_from, is_chain, position_of, records_of, rejects_of }
 import ./output { Output }
 import ./progress { Progress }
 import ./rejects
+import ./rows { Scan }
 import ./rules { Rules }
 
 pub const records_name = "records.jsonl"
@@ -31,6 +33,27 @@ type Job {
   records: Output,
   rejects: Output,
   progress: Progress,
+  start: ProofOnly<Progress>,                        // where this run began
+  entries: ProofOnly<List<Entry>> = proof_only([]),  // the rows that it has written
+}
+
+// Whether this run has written one entry for each row that it has passed, and nothing else but a
+// new job's header.
+spec fn Job.is_in_step(self) -> Bool {
+  header: [u8] = if @rejects.kept() == 0 { rejects.header.bytes } else { [] }
+  is_chain(@entries, position_of(@start), position_of(@progress))
+    and @progress.offset <= @input.stamp.size
+    and @records.added == records_of(@entries)
+    and @rejects.added == header + rejects_of(@entries)
+}
+
+// Whether those rows are the input's, if the input is `contents`.
+spec fn Job.has_rows_of(self, contents: [u8]) -> Bool {
+  if @input.holds(contents) {
+    are_from(@entries, contents, @converter.rules.delimiter_byte())
+  } else {
+    true
+  }
 }
 
 // Whether the checkpoint has been looked for, and either is missing or has these rules and input.
@@ -38,6 +61,20 @@ spec fn found_no_other_job(rules: Rules, input: Stamp) -> Bool {
   checkpoint.load returned _
     and (every checkpoint.load(_) returned loaded {
       if loaded is some(saved) { saved.rules == rules and saved.input == input }
+    })
+}
+
+// Whether the job began at the checkpoint's position, with both outputs cut to its lengths.
+spec fn Job.has_resumed_from(self, saved: Checkpoint) -> Bool {
+  @start == saved.progress
+    and @converter.rules == saved.rules
+    and @records.kept() == saved.records.size
+    and @rejects.kept() == saved.rejects.size
+    and (any io.File.resize(file, size) returned _ {
+      file.name == @records.file.name and size == saved.records.size
+    })
+    and (any io.File.resize(file, size) returned _ {
+      file.name == @rejects.file.name and size == saved.rejects.size
     })
 }
 
@@ -59,6 +96,8 @@ spec fn found_work_to_do(continue_after: Size?) -> Bool {
 // Starts the job or resumes it, and returns its last checkpoint.
 pub fn run(take input: Input, rules: Rules, folder_path: Path, settings: Settings) -> Checkpoint {
   claim never uses Checkpoint.save except [begin, Job.save_checkpoint]
+  claim never uses io.File.write_at except [Output.add]
+  claim never uses io.File.resize except [Output.trim]
   claim before checkpoint.load(_) { io.Folder.lock(shared: false) returned _ }
 
   // Nothing is written if the folder has a checkpoint for other rules or another input.
@@ -69,6 +108,13 @@ pub fn run(take input: Input, rules: Rules, folder_path: Path, settings: Setting
   claim before io.File.write_at(_, _, _) { found_work_to_do(settings.continue_after) }
   claim before io.File.resize(_, _) { found_work_to_do(settings.continue_after) }
   claim before Checkpoint.save(_, _) { found_work_to_do(settings.continue_after) }
+
+  // A job goes on from just what its checkpoint counts.
+  claim before Job.convert(job, _) {
+    every checkpoint.load(_) returned loaded {
+      if loaded is some(saved) { job.has_resumed_from(saved) }
+    }
+  }
 
   // The end of a pause is saved before any more is converted.
   claim before Job.convert(_, _) {
@@ -104,6 +150,7 @@ pub fn run(take input: Input, rules: Rules, folder_path: Path, settings: Setting
     records,
     rejects,
     progress: saved.progress,
+    start: proof_only(saved.progress),
   }
 
   job.trim_outputs()
@@ -138,6 +185,8 @@ fn Job.trim_outputs(edit self) {
 
 // This is saved at once, so that the pause doesn't come back after a kill.
 fn Job.end_pause(edit self) {
+  proved require @is_in_step()
+
   @progress.bad_run = 0
   _ = @save_checkpoint(:unfinished)
 }
@@ -151,6 +200,13 @@ spec fn loses_less_than(limit: Int, start: Int, offset: Int) -> Bool {
 
 // Converts rows until the job pauses or finishes.
 fn Job.convert(edit self, checkpoint_every: Size) -> Checkpoint {
+  proved require @entries.size == 0 and @is_in_step()
+
+  // The rows that each checkpoint counts are the input's.
+  claim before Job.save_checkpoint(job, _) {
+    every contents: List<u8> { job.has_rows_of(contents) }
+  }
+
   // No block is begun once an interval has gone by without a checkpoint.
   claim before Job.convert_block(job, _) {
     loses_less_than(max(checkpoint_every, 1), old @progress.offset, job.progress.offset)
@@ -170,7 +226,8 @@ fn Job.convert(edit self, checkpoint_every: Size) -> Checkpoint {
 
   var batch = Batch {}, saved_offset = @progress.offset
   loop {
-    invariant batch.is_empty()
+    invariant batch.is_empty() and @is_in_step()
+    invariant every contents: List<u8> { @has_rows_of(contents) }
     invariant loses_less_than(1, old @progress.offset, saved_offset)
 
     if @progress.must_pause(@converter.pause_after) { return @save_checkpoint(:paused) }
@@ -184,6 +241,8 @@ fn Job.convert(edit self, checkpoint_every: Size) -> Checkpoint {
 }
 
 fn Job.save_checkpoint(self, state: State) -> Checkpoint {
+  proved require @is_in_step()
+
   // A checkpoint counts all of each output, once that's been synced and the input is seen
   // unchanged.
   claim before Checkpoint.save(saved, _) {
@@ -212,38 +271,110 @@ fn Job.save_checkpoint(self, state: State) -> Checkpoint {
 // Converts at least one row. The row that the block cuts off is read again with the next block, so
 // that nothing but the progress is carried from one call to the next.
 fn Job.convert_block(edit self, edit batch: Batch) {
-  proved require batch.is_empty()
-  claim if succeeds { batch.is_empty() }
+  proved require batch.is_empty() and @is_in_step() and @progress.offset < @input.stamp.size
+  claim if succeeds { batch.is_empty() and @is_in_step() }
+  claim if succeeds { old @progress.offset < @progress.offset }
+  claim every contents: List<u8> {
+    if succeeds and (old self).has_rows_of(contents) { @has_rows_of(contents) }
+  }
 
   start = @progress.offset
-  @converter.add_rows(@input.read_block(start, @input.stamp.size), edit @progress, edit batch)
-  if @progress.offset == start { @convert_long_row(edit batch) }
-  @write(edit batch)
+  block = @input.read_block(start, @input.stamp.size)
+  @converter.add_rows(block, edit @progress, edit batch)
+  if @progress.offset == start {
+    @convert_long_row(edit batch)
+  } else {
+    proof ledger.entries_join(
+      @entries,
+      batch.entries,
+      position_of(@start),
+      position_of(old @progress),
+      position_of(@progress),
+    )
+    @write(edit batch)
+  }
 }
 
 // Converts a row that is longer than a block, or is the last and has no line ending.
 fn Job.convert_long_row(edit self, edit batch: Batch) {
+  proved require batch.is_empty() and @is_in_step() and @progress.offset < @input.stamp.size
+  claim if succeeds { batch.is_empty() and @is_in_step() }
+  claim if succeeds { old @progress.offset < @progress.offset }
+  claim every contents: List<u8> {
+    if succeeds and (old self).has_rows_of(contents) { @has_rows_of(contents) }
+  }
+
   start = @progress.offset
   delimiter = @converter.rules.delimiter_byte()
   row = @input.scan_row(start, delimiter)
-  flaw = row.flaw else {
+  if row.flaw is some(flaw) {
+    @copy_reject(row, flaw.message, edit batch)
+  } else {
     text = @input.read_row(start, row, delimiter)
-    return @converter.add_row(row, text, edit @progress, edit batch)
+    @converter.add_row(row, text, edit @progress, edit batch)
+    @write(edit batch)
+  }
+}
+
+// One stray quote can make a row of the whole input, so this is copied without being held.
+fn Job.copy_reject(edit self, row: Scan, reason: Str, edit batch: Batch) {
+  proved require batch.is_empty()
+  claim if succeeds {
+    batch.is_empty()
+      and @entries.last() is some(entry)
+      and @entries == old @entries + [entry]
+      and entry.at == position_of(old @progress)
+      and entry.end() == position_of(@progress)
+      and entry.row == row.with_text(entry.row.text)
+      and entry.fate == Fate.reject(reason.bytes)
+      and @records.added == old @records.added
+      and @rejects.added == old @rejects.added + entry.reject()
+      and @rejects.kept() == (old @rejects).kept()
+      and @records.kept() == (old @records).kept()
   }
 
-  // One stray quote can make a row of the whole input, so this is copied without being held.
-  rejects.start(edit batch.rejects, @progress, flaw.message)
-  end = start + row.text_size()
-  var at = start
+  claim every contents: List<u8> {
+    if succeeds
+        and @input.holds(contents)
+        and row.has_found(contents, old @progress.offset, @converter.rules.delimiter_byte()) {
+      @entries.last() is some(entry) and entry.is_from(contents, @converter.rules.delimiter_byte())
+    }
+  }
+
+  rejects.start(edit batch.rejects, @progress, reason)
+  spec opening = batch.rejects
+  spec var text: [u8] = []
+  end = @progress.offset + row.text_size()
+  var at = @progress.offset
   while at < end {
+    invariant batch.records.size == 0 and batch.entries.size == 0 and @entries == old @entries
+    invariant @records.added == old @records.added and @records.kept() == (old @records).kept()
+    invariant @rejects.kept() == (old @rejects).kept()
+    invariant @rejects.added + batch.rejects == old @rejects.added + opening + rejects.escaped(text)
+    invariant at == @progress.offset + text.size and (text.size == 0 or at <= end)
+    invariant every contents: List<u8> {
+      if @input.holds(contents) and @progress.offset <= contents.size {
+        appears_at(contents, text, @progress.offset)
+      }
+    }
+
     block = @input.read_block(at, end)
     rejects.add_text(edit batch.rejects, block)
     @write(edit batch)
+    spec text += block
     at += block.size
   }
 
   rejects.finish(edit batch.rejects)
+  spec entry = Entry {
+    at: position_of(@progress),
+    row: row.with_text(text),
+    fate: :reject(reason.bytes),
+  }
+
+  batch.entries = proof_only([entry])
   @progress.pass(row, :reject)
+  @write(edit batch)
 }
 
 fn Job.write(edit self, edit batch: Batch) {
@@ -251,5 +382,6 @@ fn Job.write(edit self, edit batch: Batch) {
   @rejects.add(batch.rejects)
   batch.records.clear()
   batch.rejects.clear()
+  @entries = proof_only(@entries + batch.entries)
   batch.entries = proof_only([])
 }

@@ -76,3 +76,22 @@ pub spec fn Entry.is_from(self, input: [u8], delimiter: Delimiter) -> Bool {
 pub spec fn are_from(entries: [Entry], input: [u8], delimiter: Delimiter) -> Bool {
   every entry in entries { entry.is_from(input, delimiter) }
 }
+
+pub proof fn entries_join(
+  first: [Entry],
+  second: [Entry],
+  from: Position,
+  middle: Position,
+  to: Position,
+) {
+  require is_chain(first, from, middle), is_chain(second, middle, to)
+  decreases second.size
+  claim is_chain(first + second, from, to)
+  claim records_of(first + second) == records_of(first) + records_of(second)
+  claim rejects_of(first + second) == rejects_of(first) + rejects_of(second)
+
+  if second.last() is some(last) {
+    entries_join(first, second[..second.size - 1], from, middle, last.at)
+    prove (first + second)[..first.size + second.size - 1] == first + second[..second.size - 1]
+  }
+}

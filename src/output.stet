@@ -9,13 +9,23 @@ pub data Mark { size: Size, tail_checksum: u32 }
 pub const empty = Mark { size: 0, tail_checksum: 0 }
 const tail_size = 4096
 
-pub type Output { name: Text, pub readonly file: io.File, pub readonly size: Size }
+pub type Output {
+  name: Text,
+  pub readonly file: io.File,
+  pub readonly size: Size,
+  pub readonly added: ProofOnly<List<u8>> = proof_only([]),  // all that this run has written
+}
+
+// How many bytes were kept from earlier runs.
+pub spec fn Output.kept(self) -> Int { @size - @added.size }
 
 // The file doesn't have what the checkpoint says was written to it.
 pub data Altered { name: Text }
 
 // Opens the file, to go on from the mark. Call `trim` before adding to it.
 pub fn Output.open(folder: io.Folder, name: Str, mark: Mark) -> Output {
+  claim if succeeds { result.size == mark.size and result.added.size == 0 }
+
   file = folder.open_to_write(
     name,
     create: mark.size == 0,
@@ -43,12 +53,25 @@ pub fn Output.check_nothing_follows(self) {
 pub fn Output.trim(self) { @file.resize(@size) }
 
 pub fn Output.add(edit self, bytes: [u8]) {
+  // The bytes are written once, at the end.
+  claim before io.File.write_at(file, at, data) {
+    file.name == old @file.name and at == old @size and data == bytes
+  }
+
+  claim io.File.write_at.calls.size <= 1
+  claim if succeeds {
+    (bytes.is_empty() or io.File.write_at returned _)
+      and @added == old @added + bytes
+      and @kept() == (old self).kept()
+  }
+
   if bytes.is_empty() { return }
 
   // If someone has cut the file, a write at its old end would leave a hole.
   if @file.size() != @size { fail @file.error(:changed) }
   @file.write_at(@size, bytes)
   @size += bytes.size
+  @added = proof_only(@added + bytes)
 }
 
 // Makes all that was added durable, and returns the mark for it.
