@@ -91,6 +91,7 @@ pub fn Converter.add_row(self, row: Scan, text: [u8], edit progress: Progress, e
     and entry.end() == position_of(progress)
     and entry.row == row.with_text(text)
     and entry.is_sound()
+    and (entry.fate is :record(_)) == (Converter.add_record(text: text) returned none)
     and batch.records.bytes == (old batch.records).bytes + entry.record()
     and batch.rejects == old batch.rejects + entry.reject()
 

@@ -8,10 +8,35 @@ pub type Problem = missing | wrong_type
 const digits = ascii_set("0123456789")
 const zero = ascii_set("0")
 
+// Whether `value` is JSON that the column may have for this cell.
+spec fn is_value_for(column: Column, cell: Str, value: [u8]) -> Bool {
+  if cell.is_empty() { return column.is_optional and value == "null".bytes }
+  match column.kind {
+    :text => value == json.quoted(cell)
+    :integer => parsed_int(cell) is some(number) and value == signed_decimal(number)
+    :decimal => value.size > 0 and every byte in value { byte is '0'..='9' | '-' | '.' }
+    :float => cell.to_float() is some(number) and number.is_finite() and json.spells(value, number)
+    :boolean => {
+      (value == "true".bytes and (cell == "1" or cell.bytes.equals_no_case_ascii(value)))
+        or (value == "false".bytes and (cell == "0" or cell.bytes.equals_no_case_ascii(value)))
+    }
+    :date => time.parsed_date(cell) is not none and value == `"`.bytes + cell.bytes + `"`.bytes
+    :timestamp => {
+      time.Timestamp.parse(cell) returns timestamp
+        and value == `"`.bytes + timestamp.printed() + `"`.bytes
+    }
+  }
+}
+
 // Adds the cell's value to `out`. If the cell has a problem, it adds nothing and returns that.
 pub fn add_value(edit out: Text, column: Column, cell: Str) -> Problem? {
   claim out.bytes.starts_with((old out).bytes)
   claim out.bytes.count_of('\n') == (old out).bytes.count_of('\n')
+  claim if result is none {
+    is_value_for(column, cell, out.bytes[old out.size..])
+  } else {
+    out == old out
+  }
 
   if cell.is_empty() {
     if not column.is_optional { return :missing }
