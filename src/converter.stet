@@ -84,6 +84,10 @@ pub fn Converter.add_row(self, row: Scan, text: [u8], edit progress: Progress, e
     batch.rejects.size > old batch.rejects.size and batch.records == old batch.records
   }
 
+  // It's a record if, and only if, its cells were found good.
+  claim (progress.records > old progress.records)
+    == (Converter.add_record(text: text) returned none)
+
   // It makes one entry, and adds that entry's bytes to what the batch had.
   claim batch.entries.last() is some(entry)
     and batch.entries == old batch.entries + [entry]
@@ -91,7 +95,6 @@ pub fn Converter.add_row(self, row: Scan, text: [u8], edit progress: Progress, e
     and entry.end() == position_of(progress)
     and entry.row == row.with_text(text)
     and entry.is_sound()
-    and (entry.fate is :record(_)) == (Converter.add_record(text: text) returned none)
     and batch.records.bytes == (old batch.records).bytes + entry.record()
     and batch.rejects == old batch.rejects + entry.reject()
 
@@ -115,6 +118,7 @@ pub fn Converter.add_row(self, row: Scan, text: [u8], edit progress: Progress, e
     rejects.start(edit batch.rejects, progress, why)
     rejects.add_text(edit batch.rejects, text)
     rejects.finish(edit batch.rejects)
+    prove batch.rejects == old batch.rejects + entry.reject()  // This shortens the search.
     progress.pass(row, :reject)
   } else {
     progress.pass(row, :record)
