@@ -92,6 +92,5 @@ pub proof fn entries_join(
 
   if second.last() is some(last) {
     entries_join(first, second[..second.size - 1], from, middle, last.at)
-    prove (first + second)[..first.size + second.size - 1] == first + second[..second.size - 1]
   }
 }

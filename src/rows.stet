@@ -171,7 +171,6 @@ pub fn Scan.add(edit self, piece: [u8], delimiter: Delimiter) {
   var at = 0
   while at < piece.size and not @has_ended() {
     invariant @size == old @size + at
-    invariant @line_feeds == old @line_feeds + piece[..at].count_of('\n')
     invariant plain_scan(@place, @flaw, piece, at, delimiter)
       == plain_scan(old @place, old @flaw, piece, 0, delimiter)
 

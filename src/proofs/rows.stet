@@ -55,6 +55,4 @@ proof fn line_feeds_add_up(input: [u8], start: Int, offset: Int, piece: [u8], co
   require 0 <= start <= offset, 0 <= count <= piece.size, appears_at(input, piece, offset)
   claim input[start..offset + count].count_of('\n')
     == input[start..offset].count_of('\n') + piece[..count].count_of('\n')
-
-  prove input[start..offset + count] == input[start..offset] + piece[..count]
 }
