@@ -28,6 +28,13 @@ fn stamp_of(file: io.File) -> Stamp {
 }
 
 pub fn Input.check_unchanged(self) {
+  claim if succeeds {
+    last io.File.stat(file) returned stat
+      and file.name == @file.name
+      and stat.size == @stamp.size
+      and stat.modified == @stamp.modified
+  }
+
   if stamp_of(@file) != @stamp { fail @file.error(:changed) }
 }
 

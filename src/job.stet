@@ -49,11 +49,7 @@ spec fn Job.is_in_step(self) -> Bool {
 
 // Whether those rows are the input's, if the input is `contents`.
 spec fn Job.has_rows_of(self, contents: [u8]) -> Bool {
-  if @input.holds(contents) {
-    are_from(@entries, contents, @converter.rules.delimiter_byte())
-  } else {
-    true
-  }
+  not @input.holds(contents) or are_from(@entries, contents, @converter.rules.delimiter_byte())
 }
 
 // Whether the checkpoint has been looked for, and either is missing or has these rules and input.
@@ -98,6 +94,19 @@ pub fn run(take input: Input, rules: Rules, folder_path: Path, settings: Setting
   claim never uses Checkpoint.save except [begin, Job.save_checkpoint]
   claim never uses io.File.write_at except [Output.add]
   claim never uses io.File.resize except [Output.trim]
+  claim never uses io.Folder.save except [Checkpoint.save]
+  claim never uses files except [
+    files.read,
+    io.Folder.open_or_create,
+    io.Folder.lock,
+    io.Folder.open_to_write,
+    io.Folder.save,
+    io.Folder.sync,
+    io.File.write_at,
+    io.File.resize,
+    io.File.sync,
+  ]
+
   claim before checkpoint.load(_) { io.Folder.lock(shared: false) returned _ }
 
   // Nothing is written if the folder has a checkpoint for other rules or another input.
@@ -228,7 +237,7 @@ fn Job.convert(edit self, checkpoint_every: Size) -> Checkpoint {
   loop {
     invariant batch.is_empty() and @is_in_step()
     invariant every contents: List<u8> { @has_rows_of(contents) }
-    invariant loses_less_than(1, old @progress.offset, saved_offset)
+    invariant loses_less_than(1, old @progress.offset, saved_offset)  // It's the last saved.
 
     if @progress.must_pause(@converter.pause_after) { return @save_checkpoint(:paused) }
     if @progress.offset == @input.stamp.size { return @save_checkpoint(:finished) }
@@ -247,6 +256,8 @@ fn Job.save_checkpoint(self, state: State) -> Checkpoint {
   // unchanged.
   claim before Checkpoint.save(saved, _) {
     saved.progress == @progress
+      and saved.input == @input.stamp
+      and saved.rules == @converter.rules
       and saved.records.size == @records.size
       and saved.rejects.size == @rejects.size
       and (any io.File.sync(file) returned _ { file.name == @records.file.name })

@@ -54,6 +54,17 @@ test "an input may have another delimiter, no header and no rows" with scenarios
   })
 }
 
+test "the first row is found after a byte-order mark, or a header of two lines" with scenarios {
+  (start, has_header, line) = each(("\u{feff}", false, 1), ("\"a\nb\"\n", true, 3))
+  with_input("{start}x\n", () => {
+    columns = `[{"name": "a\nb", "type": "integer"}]`
+    write_file("rules.json", "\{\"header\": {has_header}, \"columns\": {columns}}")
+    expect run_command(convert) == ended(0, "finished: 1 row, 0 records, 1 reject")
+    expect read_file("job/rejects.csv")
+      == "row,line,reason,text\n1,{line},\"a\nb: expected a 64-bit integer\",\"x\"\n"
+  })
+}
+
 test "a header that doesn't match the rules starts no job" with scenarios {
   (header, reason) = each(
     ("", "is missing"),
@@ -236,6 +247,8 @@ test "outputs with a damaged checkpoint, or none, aren't overwritten" with scena
     expect_refusal(`checkpoint.json is damaged: "state": is needed`)
     remove_file("job/checkpoint.json")
     expect_refusal("records.jsonl is there, but checkpoint.json isn't")
+    remove_file("job/records.jsonl")
+    expect_refusal("rejects.csv is there, but checkpoint.json isn't")
   })
 }
 
@@ -318,7 +331,10 @@ test "a run of bad rows pauses the job until that pause is named" with scenarios
     expect (read_file("job/rejects.csv") else "").ends_with("\"x,c\"\n")
 
     at_pause = job_files()
-    expect_pause(each("--pause-after 2", "--pause-after 0", "--continue-after 2"), 3)
+    expect_pause(
+      each("--pause-after 2", "--pause-after 0", "--continue-after 2", "--continue-after 4"),
+      3,
+    )
     expect job_files() == at_pause
 
     for _ in 0..2 { expect_pause("--pause-after 2 --continue-after 3", 6) }
@@ -326,6 +342,12 @@ test "a run of bad rows pauses the job until that pause is named" with scenarios
 
     expect run_command("{convert}2 --pause-after 0").exit_code == 0
     expect job_files() == job_files("job2")
+  })
+}
+
+test "by default, it takes 100 bad rows to pause a job" with scenarios {
+  with_input("id,note\n" + "x\n".repeat(99) + "1,a\n" + "x\n".repeat(101), () => {
+    expect_pause("", 200)
   })
 }
 
