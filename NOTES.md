@@ -16,6 +16,10 @@
 5. No record holds a value that breaks its column's type.
 6. A run of bad rows pauses the job, and it stays paused until someone says to go on.
 7. Two runs never write to one job at the same time.
+8. A kill loses only about one checkpoint interval's work, and never brings back a pause once the job
+   has gone on from it.
+9. A checkpoint that doesn't match its checksum is refused.
+10. A row with broken quotes is never held in memory.
 
 ## Other rules
 - Rows are numbered from 1 without the header. Lines are numbered from 1 with it.
