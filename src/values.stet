@@ -13,7 +13,11 @@ spec fn is_value_for(column: Column, cell: Str, value: [u8]) -> Bool {
   if cell.is_empty() { return column.is_optional and value == "null".bytes }
   match column.kind {
     :text => value == json.quoted(cell)
-    :integer => parsed_int(cell) is some(number) and value == signed_decimal(number)
+    :integer => {
+      parsed_int(cell) is some(number)
+        and Int.min_value() <= number <= Int.max_value()
+        and value == signed_decimal(number)
+    }
     :decimal => value.size > 0 and every byte in value { byte is '0'..='9' | '-' | '.' }
     :float => cell.to_float() is some(number) and number.is_finite() and json.spells(value, number)
     :boolean => {
