@@ -37,8 +37,12 @@ printf '{"id":1}\n{"id":3}\n' | cmp - job/records.jsonl
 mkfifo pipe
 expect 1 'pipe' pipe
 
-# An unclosed quote makes one reject of all that follows it, however much that is.
+# A file in /proc has rows, though its size is 0. It mustn't pass for an empty input.
 rm -r job
+expect 1 'more bytes than its size says' /proc/version
+
+# An unclosed quote makes one reject of all that follows it, however much that is.
+rm -rf job
 { printf '1\n"'; yes 2 | head -c 100000000; } > in.csv
 expect 3 '2 rows, 1 record, 1 reject' in.csv
 {
