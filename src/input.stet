@@ -17,6 +17,11 @@ const byte_order_mark = "\u{feff}"
 
 // Refuses a pipe or a device, which has no position to come back to.
 pub fn Input.open(path: Path, block_size: BlockSize) -> Input {
+  // A job ends at the stamp's size, so the file has been seen to have nothing past that.
+  claim every contents: List<u8> {
+    if succeeds and io.holds(result.file.name, contents) { contents.size <= result.stamp.size }
+  }
+
   file = io.open(path)
   if file.stat().kind is not :file { fail file.error(:not_file) }
   Input { stamp: stamp_of(file), file, block_size }
