@@ -42,5 +42,6 @@
 - Bytes past an output's checkpoint are trimmed when the job goes on. If it has finished, they mean
   that the output was altered, and the run is refused.
 - A new job is refused in a folder that has an output but no checkpoint. The job's files can't be
-  symbolic links, and the input has to be a regular file.
+  symbolic links, and the input has to be a regular file with nothing past its size, unlike those
+  in /proc.
 - A signal ends the program at once, like a kill. It loses only the work since the last checkpoint.

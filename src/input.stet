@@ -13,6 +13,9 @@ pub data Stamp { size: Size, modified: FileTime }
 pub type Input { pub readonly file: io.File, pub readonly stamp: Stamp, block_size: BlockSize }
 pub data BadHeader { reason: Text }
 
+// The file goes on past its size, as those in /proc do, or one that's still being written.
+pub data WrongSize {}
+
 const byte_order_mark = "\u{feff}"
 
 // Refuses a pipe or a device, which has no position to come back to.
@@ -24,7 +27,9 @@ pub fn Input.open(path: Path, block_size: BlockSize) -> Input {
 
   file = io.open(path)
   if file.stat().kind is not :file { fail file.error(:not_file) }
-  Input { stamp: stamp_of(file), file, block_size }
+  stamp = stamp_of(file)
+  if file.read_exact(stamp.size, 1) is not none { fail WrongSize {} }
+  Input { stamp, file, block_size }
 }
 
 fn stamp_of(file: io.File) -> Stamp {

@@ -5,7 +5,7 @@ import json
 import settings
 import system
 import ./checkpoint { Change, Unreadable }
-import ./input { BadHeader, Input }
+import ./input { BadHeader, Input, WrongSize }
 import ./job { Busy, OutputWithoutCheckpoint }
 import ./output { Altered }
 import ./progress { Progress }
@@ -92,6 +92,7 @@ fn main() -> u8 {
   run(options) catch failure {
     match failure {
       io.Error(e) => report(:failed, "{e}")
+      WrongSize(_) => report(:failed, "the input has more bytes than its size says")
       json.Error(e) => report(:bad_usage, "the rules are invalid: {e}")
       BadHeader(e) => report(:bad_usage, "the input's header {e.reason}")
       Change(change) => refuse(change.message)
