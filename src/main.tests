@@ -374,6 +374,10 @@ test "a quote that swallows the rest of the input pauses the job" with scenarios
   })
 }
 
+test "a run of lines that end with carriage returns pauses the job" with scenarios {
+  with_input("id,note\n1,a\n" + "2,b\r".repeat(1000) + "\n3,c\n", () => expect_pause("", 2))
+}
+
 // Returns whether the run got as far as its pause.
 fn expect_pause_or_fault(options: Str, row: Int) -> ignorable Bool {
   result = run_command("{convert} {options}")
