@@ -378,6 +378,34 @@ test "a run of lines that end with carriage returns pauses the job" with scenari
   with_input("id,note\n1,a\n" + "2,b\r".repeat(1000) + "\n3,c\n", () => expect_pause("", 2))
 }
 
+// Ways to lose a run of good lines: what comes before them, their line ending, and what follows.
+table Damage            | before: Str | ending: Str | after: Str {
+  open_quote_lf         | "\""        | "\n"        | ""
+  open_quote_crlf       | "\""        | "\r\n"      | ""
+  open_quote_cr         | "\""        | "\r"        | ""
+  misplaced_quotes_lf   | "\""        | "\n"        | "\"x"
+  misplaced_quotes_crlf | "\""        | "\r\n"      | "\"x"
+  misplaced_quotes_cr   | "\""        | "\r"        | "\"x"
+  lone_cr               | ""          | "\r"        | "x"
+  extra_cell_lf         | ""          | ",\n"       | ""
+  extra_cell_crlf       | ""          | ",\r\n"     | ""
+}
+
+test "a job pauses if enough lines in a run are lost, however few rejects they make" (
+  damage: Damage,
+  lines: u8,
+  pause_after: u8,
+  block_size: u8,
+) with scenarios {
+  (lost, limit) = (Int(lines) % 8 + 1, Int(pause_after) % 8 + 1)
+  run_of_lines = "2,b{damage.ending}".repeat(lost)
+  with_input("id,note\n1,a\n{damage.before}{run_of_lines}{damage.after}", () => {
+    result = run_command("{convert} --checkpoint-every {Int(block_size) + 1} --pause-after {limit}")
+    expect written_records() == 1
+    expect result.exit_code == if lost >= limit { 3 } else { 0 }
+  })
+}
+
 // Returns whether the run got as far as its pause.
 fn expect_pause_or_fault(options: Str, row: Int) -> ignorable Bool {
   result = run_command("{convert} {options}")
