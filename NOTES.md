@@ -31,8 +31,9 @@
   return outside quotes, bytes that aren't UTF-8, or the wrong number of cells. It then gets only
   that reason. Otherwise it gets a reason for each bad cell.
 - A reject's text leaves out the row's line ending. rejects.csv always has its header.
-- A row with broken quotes or a lone carriage return counts toward a pause once for each line feed
-  in it, and at least once, since it may have swallowed good rows.
+- A row with broken quotes or a lone carriage return counts toward a pause once for each line in it,
+  and at least once, since it may have swallowed good rows. Its lines are its line feeds or its
+  carriage returns, whichever are more.
 - A job can pause at its last row. `--continue-after` does nothing unless the job is already paused
   at that row, and the count of bad rows then starts again from 0.
 - Rules are compared by meaning, so reformatting the file is no change. The input may be moved, if it

@@ -34,7 +34,7 @@ pub fn Progress.pass(edit self, row: Scan, outcome: Outcome) {
       @rejects += 1
 
       // Broken quotes may have swallowed many rows, so each of the row's lines counts as one.
-      @bad_run += if row.flaw is none { 1 } else { max(row.line_feeds, 1) }
+      @bad_run += if row.flaw is none { 1 } else { max(row.lines(), 1) }
     }
   }
 }

@@ -20,10 +20,10 @@ pub data Scan {
   flaw: Flaw? = none,  // the first one
   size: Int = 0,       // with the line ending
   line_feeds: Int = 0,
+  carriage_returns: Int = 0,
 }
 
-const special_outside_quotes = ascii_set("\"\r\n")
-const special_inside_quotes = ascii_set("\"\n")
+const special = ascii_set("\"\r\n")
 
 pub fn Scan.has_ended(self) -> Bool { @place is :after_lf | :after_crlf }
 
@@ -35,6 +35,9 @@ pub fn Scan.text_size(self) -> Int {
     else => 0
   }
 }
+
+// How many lines end in the row, whether they end with LF, CR LF or CR alone.
+pub fn Scan.lines(self) -> Int { max(@line_feeds, @carriage_returns) }
 
 // The grammar: where one more byte leads, and the flaw that it shows.
 fn next_place(place: Place, byte: u8, delimiter: Delimiter) -> (Place, Flaw?) {
@@ -67,6 +70,7 @@ fn Scan.add_byte(edit self, byte: u8, delimiter: Delimiter) {
   if @flaw is none { @flaw = flaw }
   @size += 1
   if byte == '\n' { @line_feeds += 1 }
+  if byte == '\r' { @carriage_returns += 1 }
 }
 
 // Passes over the bytes at the start of `piece` that can't open or close a quote or end a line, as
@@ -74,9 +78,9 @@ fn Scan.add_byte(edit self, byte: u8, delimiter: Delimiter) {
 fn Scan.add_ordinary_bytes(edit self, piece: [u8], delimiter: Delimiter) -> Int {
   var count = 0
   if @place is :quoted {
-    count = piece.find_in_or_end(special_inside_quotes)
+    count = piece.find_in_or_end(special)
   } else if @place is :cell_start | :unquoted {
-    count = piece.find_in_or_end(special_outside_quotes)
+    count = piece.find_in_or_end(special)
     if count > 0 {
       @place = if piece[count - 1] == delimiter { :cell_start } else { :unquoted }
     }
