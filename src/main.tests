@@ -300,6 +300,17 @@ test "an output that's cut, renamed or removed during a run stops it" (meddling:
   })
 }
 
+test "a run doesn't finish in a job folder that was moved aside" with scenarios {
+  with_input(sample, () => {
+    set_disk_fault(:slow(1s))
+    process = start_command("{convert} --checkpoint-every 8")
+    wait_for(5m, () => written_records() > 0)
+    main_host().run_function(() => io.rename("job", "old", durable: false))
+    expect process.wait_for_exit(5m) == 1
+    expect process.stderr().contains("job") and process.stderr().contains("changed")
+  })
+}
+
 test "an output that grows after its last write stops the run" with scenarios {
   with_input("id,note\n1,a\nx,b\nx,c\nx,d\n", () => {
     set_disk_fault(:slow(1s))
