@@ -311,6 +311,39 @@ test "a run doesn't finish in a job folder that was moved aside" with scenarios 
   })
 }
 
+test "a run stops if any part of an output's path is moved or replaced, and can go on later"
+    with scenarios {
+  moved: Path = each("a", "a/b", "a/b/job", "a/b/job/records.jsonl", "a/b/job/rejects.csv")
+  is_replaced = each(false, true)
+  records_before = each(1, 5)
+  command = "in.csv --rules rules.json --job a/b/job --checkpoint-every 4"
+  records = "\{\"id\":1,\"note\":\"a\"}\n"
+  with_input("id,note\n" + "1,a\n".repeat(8), () => {
+    set_disk_fault(:slow(1s))
+    process = start_command(command)
+    wait_for(5m, () => (read_file("a/b/job/records.jsonl") else "").count("\n") >= records_before)
+    main_host().run_function(() => {
+      io.rename(moved, "aside", durable: false)
+      if is_replaced {
+        io.make_folders("a/b/job", durable: false)
+        _ = io.open_to_write("a/b/job/records.jsonl", durable: false)
+        _ = io.open_to_write("a/b/job/rejects.csv", durable: false)
+      }
+    })
+
+    expect process.wait_for_exit(5m) == 1
+
+    set_disk_fault(:ok)
+    main_host().run_function(() => {
+      io.remove_tree(moved)
+      io.rename("aside", moved)
+    })
+
+    expect run_command(command).exit_code == 0
+    expect read_file("a/b/job/records.jsonl") == records.repeat(8)
+  })
+}
+
 test "an output that grows after its last write stops the run" with scenarios {
   with_input("id,note\n1,a\nx,b\nx,c\nx,d\n", () => {
     set_disk_fault(:slow(1s))
