@@ -28,6 +28,7 @@ pub data OutputWithoutCheckpoint { name: Text }
 
 type Job {
   folder: io.Folder,
+  folder_path: Path,
   input: Input,
   converter: Converter,
   records: Output,
@@ -154,6 +155,7 @@ pub fn run(take input: Input, rules: Rules, folder_path: Path, settings: Setting
 
   var job = Job {
     folder,
+    folder_path,
     input,
     converter: Converter(rules, settings.pause_after),
     records,
@@ -266,6 +268,7 @@ fn Job.save_checkpoint(self, state: State) -> Checkpoint {
   }
 
   @input.check_unchanged()
+  @check_not_moved()
   next = Checkpoint {
     state,
     progress: @progress,
@@ -277,6 +280,15 @@ fn Job.save_checkpoint(self, state: State) -> Checkpoint {
 
   next.save(@folder)
   next
+}
+
+// The open folder follows a rename, but whoever started the run will look for the outputs by its
+// path.
+fn Job.check_not_moved(self) {
+  is_there = io.stat(@folder_path) is some(named)
+    and @folder.stat() is some(opened)
+    and named.is_same_file(opened)
+  if not is_there { fail io.error(@folder_path, :changed) }
 }
 
 // Converts at least one row. The row that the block cuts off is read again with the next block, so
