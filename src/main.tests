@@ -1,4 +1,5 @@
 // These tests run the real main on a simulated machine.
+import file_details
 import json
 import server/scenarios {
   CommandResult, check_concurrent, kill, main_host, power_loss, read_file, read_file_bytes,
@@ -364,6 +365,31 @@ const two_bad_runs = "id,note\n1,a\nx,b\nx,c\n4,d\nx,e\nx,f\n7,g\n"
 fn expect_pause(options: Str, row: Int) {
   result = run_command("{convert} {options}")
   expect result.exit_code == 3 and result.stderr.ends_with("add --continue-after {row}\n")
+}
+
+test "an input or rules file that's also one of the outputs isn't trimmed" with scenarios {
+  given = each("in.csv", "rules.json")
+  output_name = each("records.jsonl", "rejects.csv")
+  is_linked = each(false, true)
+  with_input(sample, () => {
+    // This job stops before its second checkpoint, so a restart trims both outputs to nothing.
+    set_disk_fault(:slow(1s))
+    _ = start_command(convert)
+    wait_for(5m, () => read_file("job/rejects.csv") is not none)
+    kill()
+    set_disk_fault(:ok)
+
+    contents = read_file(given)
+    main_host().run_function(() => {
+      io.rename("./{given}", "job/{output_name}")
+      if is_linked { file_details.make_symlink("job/{output_name}", "./{given}") }
+    })
+
+    result =
+      run_command(if is_linked { convert } else { convert.replace(given, "job/{output_name}") })
+    expect read_file("job/{output_name}") == contents
+    expect result == ended(2, "the input and the rules can't be the job's own {output_name}")
+  })
 }
 
 test "a run of bad rows pauses the job until that pause is named" with scenarios {
