@@ -44,5 +44,5 @@
   that the output was altered, and the run is refused.
 - A new job is refused in a folder that has an output but no checkpoint. The job's files can't be
   symbolic links, and the input has to be a regular file with nothing past its size, unlike those
-  in /proc.
+  in /proc. Neither the input nor the rules can be one of the job's outputs, by any name.
 - A signal ends the program at once, like a kill. It loses only the work since the last checkpoint.

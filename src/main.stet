@@ -1,5 +1,6 @@
 // Reads the command line, and turns each way that a run can end into a message and an exit code.
 import cli
+import file_details
 import io
 import json
 import settings
@@ -69,7 +70,27 @@ fn report_pause(progress: Progress) -> u8 {
   report(:paused, "paused by a run of bad rows: {counts(progress)}. {advice}")
 }
 
+// Returns the name of an output that is also the input or the rules, which a restart would trim.
+fn find_clash(options: Options) -> Text? {
+  for name in [job.records_name, job.rejects_name] {
+    // An output that's a symbolic link is refused when it's opened.
+    written = file_details.metadata("{options.job.path()}/{name}", follow: false) else continue
+    for given in [options.input, options.rules] {
+      if file_details.metadata(given.path(), follow: true) is some(file)
+          and file.is_same_file(written) {
+        return name
+      }
+    }
+  }
+
+  none
+}
+
 fn run(options: Options) -> u8 {
+  if find_clash(options) is some(name) {
+    return report(:bad_usage, "the input and the rules can't be the job's own {name}")
+  }
+
   column_rules = rules.parse(io.read(options.rules.path()))
   checkpoint_every = parse_size(options.checkpoint_every) else panic("its type has checked it")
   input = Input.open(options.input.path(), min(checkpoint_every, max_block_size))

@@ -382,7 +382,9 @@ test "an input or rules file that's also one of the outputs isn't trimmed" with 
     contents = read_file(given)
     main_host().run_function(() => {
       io.rename("./{given}", "job/{output_name}")
-      if is_linked { file_details.make_symlink("job/{output_name}", "./{given}") }
+      if is_linked {
+        file_details.make_symlink_below(io.Folder.open_to_edit("."), given, "job/{output_name}")
+      }
     })
 
     result =
