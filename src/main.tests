@@ -88,6 +88,16 @@ test "bad rules and an input that can't be read are reported" with scenarios {
   })
 }
 
+test "an input that isn't a file is reported as what it is" with scenarios {
+  (path, reason) = each(
+    (".", "it's a folder"),
+    ("/dev/null", "it's a pipe, a socket or a device that can't be used here"),
+  )
+  with_input(sample, () => {
+    expect run_command(convert.replace("in.csv", path)) == ended(1, "\"{path}\": {reason}")
+  })
+}
+
 test "the output is the same wherever the blocks and checkpoints fall" with scenarios {
   size = each(1..sample.size)
   with_input(sample, () => {
