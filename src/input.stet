@@ -26,7 +26,11 @@ pub fn Input.open(path: Path, block_size: BlockSize) -> Input {
   }
 
   file = io.open(path)
-  if file.stat().kind is not :file { fail file.error(:not_file) }
+  kind = file.stat().kind
+  if kind is not :file {
+    fail file.error(if kind is :folder { :is_folder } else { :not_file })
+  }
+
   stamp = stamp_of(file)
   if file.read_exact(stamp.size, 1) is not none { fail WrongSize {} }
   Input { stamp, file, block_size }
