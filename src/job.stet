@@ -114,7 +114,10 @@ pub fn run(take input: Input, rules: Rules, folder_path: Path, settings: Setting
   claim before Output.open(_, _, _) { found_no_other_job(rules, (old input).stamp) }
   claim before Checkpoint.save(_, _) { found_no_other_job(rules, (old input).stamp) }
 
-  // Nor if the job has finished, or is at a pause that hasn't been named.
+  // Nor is such a job reported as finished or paused.
+  claim if succeeds { found_no_other_job(rules, (old input).stamp) }
+
+  // Nothing is written if the job has finished, or is at a pause that hasn't been named.
   claim before io.File.write_at(_, _, _) { found_work_to_do(settings.continue_after) }
   claim before io.File.resize(_, _) { found_work_to_do(settings.continue_after) }
   claim before Checkpoint.save(_, _) { found_work_to_do(settings.continue_after) }

@@ -229,6 +229,21 @@ test "resuming is refused if the input's size or time changed" with scenarios {
   })
 }
 
+test "a finished or paused job is refused too, if its rules or its input changed" with scenarios {
+  (pause_after, exit_code) = each((0, 0), (1, 3))
+  (name, contents, reason) = each(
+    ("rules.json", id_and_note.replace("integer", "decimal"), "the column rules changed"),
+    ("in.csv", sample + "\n", "the input's size changed"),
+    ("in.csv", sample, "the input's modification time changed"),
+  )
+  with_input(sample, () => {
+    expect run_command("{convert} --pause-after {pause_after}").exit_code == exit_code
+    wait(1s)
+    write_file(name, contents)
+    expect_refusal(reason)
+  })
+}
+
 test "resuming is refused if an output was cut, edited or removed" with scenarios {
   (name, contents) = each(("records.jsonl", sample_records), ("rejects.csv", sample_rejects))
   with_input(sample, () => {
