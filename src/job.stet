@@ -61,9 +61,11 @@ spec fn found_no_other_job(rules: Rules, input: Stamp) -> Bool {
     })
 }
 
-// Whether the job began at the checkpoint's position, with both outputs cut to its lengths.
+// Whether the job began at the checkpoint's position and in its run of bad rows, with both outputs
+// cut to its lengths.
 spec fn Job.has_resumed_from(self, saved: Checkpoint) -> Bool {
   @start == saved.progress
+    and (saved.state is :paused or @progress.bad_run == saved.progress.bad_run)
     and @converter.rules == saved.rules
     and @records.kept() == saved.records.size
     and @rejects.kept() == saved.rejects.size
@@ -121,6 +123,22 @@ pub fn run(take input: Input, rules: Rules, folder_path: Path, settings: Setting
   claim before io.File.write_at(_, _, _) { found_work_to_do(settings.continue_after) }
   claim before io.File.resize(_, _) { found_work_to_do(settings.continue_after) }
   claim before Checkpoint.save(_, _) { found_work_to_do(settings.continue_after) }
+
+  // A kill can make any checkpoint the last, so each says that the job has finished or paused only
+  // if it has.
+  claim before Checkpoint.save(saved, _) {
+    match saved.state {
+      :finished => saved.progress.offset == (old input).stamp.size
+      :paused => 0 < settings.pause_after <= saved.progress.bad_run
+      :unfinished => true
+    }
+  }
+
+  // The limit and the interval that `convert` keeps to are the ones that were asked for.
+  claim before Job.convert(job, checkpoint_every) {
+    job.converter.pause_after == settings.pause_after
+      and checkpoint_every == settings.checkpoint_every
+  }
 
   // A job goes on from just what its checkpoint counts.
   claim before Job.convert(job, _) {
