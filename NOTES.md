@@ -4,9 +4,23 @@
 - **Where does a row with broken quotes end?** Nobody can know. A quote opens a cell only at the
   cell's start, and the cell then runs to the next single quote, however far away that is. So a quote
   that's never closed takes the lines after it into one reject, with all of their text. Guessing that
-  they're rows could turn text from inside a cell into records.
+  they're rows could turn text from inside a cell into records. That can still happen: if a stray
+  quote is closed by the quote that opens a later cell of several lines, that cell's other lines are
+  read as rows, and one that fits the rules becomes a record.
+- **Should a row have a largest size?** It has none. Two stray quotes, one at a cell's start and one
+  at a later cell's end, are sound CSV, so all the lines between them are one cell. That row is held
+  in memory, and becomes a record, or a reject that counts only once toward a pause. A limit in the
+  rules would reject it and pause the job, but would also reject real rows of that size.
 - **What is "a sudden run of bad rows"?** It's taken to be bad rows with no good one between them.
   An input in which every second row is bad never pauses.
+- **Are any of the first release's jobs still in use?** Their checkpoints have no checksum, so one
+  without it is believed, and an edit that also removes it can repeat or skip rows. Requiring the
+  checksum would stop that, and make those jobs start over.
+- **Should a restart check all of each output?** It checks the length and the last 4 KB, so an earlier
+  edit can go unseen. Checking it all would read the whole output at each restart.
+- **Should a run stop if another file takes the input's name?** It finishes the file that it opened,
+  and exits with 0, so its results are the old export's. The next run is refused if the size or time
+  differs. Stopping would also stop a run whose input was only moved.
 
 ## Rules that must always hold
 1. Every input row appears exactly once, among the records or the rejects.
@@ -38,10 +52,11 @@
   at that row, and the count of bad rows then starts again from 0.
 - Rules are compared by meaning, so reformatting the file is no change. The input may be moved, if it
   keeps its size and modification time. Both are checked even when the job has finished.
-- A checkpoint with no checksum, as the first release wrote, is still believed, so that an upgrade
-  doesn't lose a job that's under way. The next save adds one.
+- A checkpoint with no checksum gets one at its next save.
 - Bytes past an output's checkpoint are trimmed when the job goes on. If it has finished, they mean
   that the output was altered, and the run is refused.
+- An output that the checkpoint counts as empty is made again if it's missing, even in a finished job.
+- A job's folder may be moved between runs. Moving it during one stops that run.
 - A new job is refused in a folder that has an output but no checkpoint. The job's files can't be
   symbolic links, and the input has to be a regular file with nothing past its size, unlike those
   in /proc. Neither the input nor the rules can be one of the job's outputs, by any name.

@@ -476,6 +476,7 @@ test "a run of lines that end with carriage returns pauses the job" with scenari
 }
 
 // Ways to lose a run of good lines: what comes before them, their line ending, and what follows.
+// Two stray quotes that make sound CSV aren't among them (see NOTES.md).
 table Damage            | before: Str | ending: Str | after: Str {
   open_quote_lf         | "\""        | "\n"        | ""
   open_quote_crlf       | "\""        | "\r\n"      | ""

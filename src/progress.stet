@@ -33,7 +33,7 @@ pub fn Progress.pass(edit self, row: Scan, outcome: Outcome) {
     :reject => {
       @rejects += 1
 
-      // Broken quotes may have swallowed many rows, so each of the row's lines counts as one.
+      // A broken row may have swallowed many others, so each of its lines counts as one.
       @bad_run += if row.flaw is none { 1 } else { max(row.lines(), 1) }
     }
   }
