@@ -1,26 +1,7 @@
 # Notes
 
 ## Open questions about the spec
-- **Where does a row with broken quotes end?** Nobody can know. A quote opens a cell only at the
-  cell's start, and the cell then runs to the next single quote, however far away that is. So a quote
-  that's never closed takes the lines after it into one reject, with all of their text. Guessing that
-  they're rows could turn text from inside a cell into records. That can still happen: if a stray
-  quote is closed by the quote that opens a later cell of several lines, that cell's other lines are
-  read as rows, and one that fits the rules becomes a record.
-- **Should a row have a largest size?** It has none. Two stray quotes, one at a cell's start and one
-  at a later cell's end, are sound CSV, so all the lines between them are one cell. That row is held
-  in memory, and becomes a record, or a reject that counts only once toward a pause. A limit in the
-  rules would reject it and pause the job, but would also reject real rows of that size.
-- **What is "a sudden run of bad rows"?** It's taken to be bad rows with no good one between them.
-  An input in which every second row is bad never pauses.
-- **Are any of the first release's jobs still in use?** Their checkpoints have no checksum, so one
-  without it is believed, and an edit that also removes it can repeat or skip rows. Requiring the
-  checksum would stop that, and make those jobs start over.
-- **Should a restart check all of each output?** It checks the length and the last 4 KB, so an earlier
-  edit can go unseen. Checking it all would read the whole output at each restart.
-- **Should a run stop if another file takes the input's name?** It finishes the file that it opened,
-  and exits with 0, so its results are the old export's. The next run is refused if the size or time
-  differs. Stopping would also stop a run whose input was only moved.
+None.
 
 ## Rules that must always hold
 1. Every input row appears exactly once, among the records or the rejects.
@@ -44,6 +25,8 @@
 - A row is rejected if it has a quote in an unquoted cell, text after a closing quote, a lone carriage
   return outside quotes, bytes that aren't UTF-8, or the wrong number of cells. It then gets only
   that reason. Otherwise it gets a reason for each bad cell.
+- A quote opens a cell only at the cell's start, and the cell then runs to the next single quote,
+  however far away that is. So a quote that's never closed takes the lines after it into one reject.
 - A reject's text leaves out the row's line ending. rejects.csv always has its header.
 - A row with broken quotes or a lone carriage return counts toward a pause once for each line in it,
   and at least once, since it may have swallowed good rows. Its lines are its line feeds or its
@@ -52,7 +35,8 @@
   at that row, and the count of bad rows then starts again from 0.
 - Rules are compared by meaning, so reformatting the file is no change. The input may be moved, if it
   keeps its size and modification time. Both are checked even when the job has finished.
-- A checkpoint with no checksum gets one at its next save.
+- A checkpoint with no checksum is believed, so that an upgrade loses no job. It gets one at its next
+  save.
 - Bytes past an output's checkpoint are trimmed when the job goes on. If it has finished, they mean
   that the output was altered, and the run is refused.
 - An output that the checkpoint counts as empty is made again if it's missing, even in a finished job.
