@@ -31,11 +31,30 @@ pub table Change | message: Str {
   input_time     | "the input's modification time changed"
 }
 
+// Whether these rules, as a rules file gives them, and this input are the job's.
+pub spec fn Checkpoint.is_for(self, rules: Rules, input: Stamp) -> Bool {
+  input == @input
+    and Rules { ..rules, max_lines: @rules.max_lines } == @rules
+    and match (@rules.max_lines, rules.max_lines) {
+      (some(kept), some(given)) => given == kept
+      (some(kept), none) => kept == 1000
+      (none, some(given)) => given == 0
+      (none, none) => true
+    }
+}
+
+fn Checkpoint.has_rules(self, rules: Rules) -> Bool {
+  if @rules.max_lines is not none { return rules.for_new_job() == @rules }
+
+  // The job was begun before there were limits, so the default doesn't apply to it.
+  rules.max_lines is none | some(0) and Rules { ..rules, max_lines: none } == @rules
+}
+
 // Returns what stops this job from being resumed with these rules and this input.
 pub fn Checkpoint.find_change(self, rules: Rules, input: Stamp) -> Change? {
-  claim (result is none) == (rules == @rules and input == @input)
+  claim (result is none) == @is_for(rules, input)
 
-  if rules != @rules { return :rules }
+  if not @has_rules(rules) { return :rules }
   if input.size != @input.size { return :input_size }
   if input.modified != @input.modified { return :input_time }
   none

@@ -57,7 +57,7 @@ spec fn Job.has_rows_of(self, contents: [u8]) -> Bool {
 spec fn found_no_other_job(rules: Rules, input: Stamp) -> Bool {
   checkpoint.load returned _
     and (every checkpoint.load(_) returned loaded {
-      if loaded is some(saved) { saved.rules == rules and saved.input == input }
+      if loaded is some(saved) { saved.is_for(rules, input) }
     })
 }
 
@@ -147,6 +147,13 @@ pub fn run(take input: Input, rules: Rules, folder_path: Path, settings: Setting
     }
   }
 
+  // A new job has the rules that were given, and a limit of 1000 lines if they set none.
+  claim before Job.convert(job, _) {
+    if checkpoint.load returned none {
+      job.converter.rules == Rules { ..rules, max_lines: rules.max_lines else 1000 }
+    }
+  }
+
   // The end of a pause is saved before any more is converted.
   claim before Job.convert(_, _) {
     if found_pause() {
@@ -178,7 +185,7 @@ pub fn run(take input: Input, rules: Rules, folder_path: Path, settings: Setting
     folder,
     folder_path,
     input,
-    converter: Converter(rules, settings.pause_after),
+    converter: Converter(saved.rules, settings.pause_after),
     records,
     rejects,
     progress: saved.progress,
@@ -202,7 +209,7 @@ fn begin(folder: io.Folder, input: Input, rules: Rules) -> Checkpoint {
     records: output.empty,
     rejects: output.empty,
     input: input.stamp,
-    rules,
+    rules: rules.for_new_job(),
   }
 
   first.save(folder)

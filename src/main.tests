@@ -5,6 +5,7 @@ import server/scenarios {
   CommandResult, check_concurrent, kill, main_host, power_loss, read_file, read_file_bytes,
   remove_file, run_command, set_disk_fault, start_command, wait, wait_for, write_file,
 }
+import ./output
 
 const id_and_note =
   `{"columns": [{"name": "id", "type": "integer"}, {"name": "note", "type": "text"}]}`
@@ -215,6 +216,73 @@ test "resuming is refused if any rule changed" with scenarios {
     write_file("rules.json", json.pretty(id_and_note.replace(" ", "")))
     expect run_command(convert).exit_code == 0
     expect_sample_output()
+  })
+}
+
+// With none, the rules leave the limit out.
+fn set_max_lines(limit: Int?) {
+  setting = if limit is some(lines) { ", \"max_lines\": {lines}" } else { "" }
+  write_file("rules.json", id_and_note.replace("]", "]{setting}"))
+}
+
+test "a limit below 0 starts no job" with scenarios {
+  with_input("id,note\n1,ok\n", () => {
+    set_max_lines(-1)
+    result = run_command(convert)
+    expect result.exit_code == 2 and result.stderr.contains(`the rules are invalid: "max_lines"`)
+    expect read_file("job/checkpoint.json") is none
+  })
+}
+
+test "resuming is refused if the limit changed, but not if the default is written out"
+    with scenarios {
+  limits: List<Int?> = [none, 0, 1000, 1001]
+  (first, second) = (each(limits), each(limits))
+  with_input(sample, () => {
+    set_max_lines(first)
+    leave_interrupted_job()
+    set_max_lines(second)
+    if (first else 1000) == (second else 1000) {
+      expect run_command(convert).exit_code == 0
+      expect_sample_output()
+    } else {
+      expect_refusal("the column rules changed")
+    }
+  })
+}
+
+// Saves a job's first checkpoint as the releases before max_lines did.
+fn begin_job_from_before_limits() {
+  main_host().run_function(() => {
+    old_rules = rules.parse(id_and_note)
+    opened = Input.open("in.csv", 64)
+    checkpoint.Checkpoint {
+      state: :unfinished,
+      progress: opened.skip_header(old_rules),
+      records: output.empty,
+      rejects: output.empty,
+      input: opened.stamp,
+      rules: old_rules,
+    }.save(io.Folder.open_or_create("job"))
+  })
+}
+
+test "a job from before there were limits has none, however often it's restarted" with scenarios {
+  limits: List<Int?> = [none, 0]
+  long_row_and_bad_row = "1,\"{"\n".repeat(1000)}\"\nx,a\n"
+  with_input("id,note\n" + long_row_and_bad_row.repeat(2), () => {
+    begin_job_from_before_limits()
+    for row in [0, 2, 4] {
+      set_max_lines(each(limits))
+      result = run_command("{convert} --pause-after 1 --continue-after {row}")
+      expect result.exit_code == if row == 4 { 0 } else { 3 }
+      for limit in [1, 1000, 1001] {
+        set_max_lines(limit)
+        expect_refusal("the column rules changed")
+      }
+    }
+
+    expect saved_rows() == 4 and written_records() == 2
   })
 }
 

@@ -26,9 +26,22 @@ pub type DelimiterText = Text
   where it.size == 1 and Delimiter.of(it[0]) is not none,
     "has to be one ASCII character, other than a quote or a line break"
 
-pub data Rules { columns: Columns, delimiter: DelimiterText = ",", has_header: Bool = true }
+pub data Rules {
+  columns: Columns,
+  delimiter: DelimiterText = ",",
+  has_header: Bool = true,
 
-pub Rules is Json { has_header as "header" }
+  // The most lines that a row may have, or 0 for no limit. A new job fills in the default, so a
+  // job's own rules have none only if it was begun before there were limits.
+  max_lines: u64? = none,
+}
+
+pub Rules is Json {
+  has_header as "header"
+  null_is_none = false
+}
+
+const default_max_lines = 1000
 
 fn are_usable(columns: [Column]) -> Bool {
   not columns.is_empty() and Set.of(columns.map(column => column.name)).size == columns.size
@@ -38,3 +51,7 @@ fn are_usable(columns: [Column]) -> Bool {
 pub fn parse(source: [u8]) -> Rules { json.decode_strict<Rules>(source) }
 
 pub fn Rules.delimiter_byte(self) -> Delimiter { Delimiter(@delimiter[0]) }
+
+pub fn Rules.for_new_job(self) -> Rules {
+  Rules { ..self, max_lines: @max_lines else default_max_lines }
+}

@@ -27,3 +27,16 @@ test "mistakes in the rules are refused" {
   delimiter = json.quote(each("", ",,", "\"", "\n", "\r", "é"))
   expect problem("\{\"columns\": [{column}], \"delimiter\": {delimiter}}").contains("one ASCII")
 }
+
+fn with_max_lines(value: Str) -> Text {
+  `{"columns": [{"name": "a", "type": "text"}], "max_lines": ` + value + "}"
+}
+
+test "max_lines may be any whole number from 0 up" (limit: u64) {
+  expect parse(with_max_lines("{limit}")).for_new_job().max_lines == limit
+}
+
+test "max_lines may be nothing else" {
+  value = each("-1", "1.5", `"2"`, "null", "true", "[1]")
+  expect problem(with_max_lines(value)).contains("max_lines")
+}
