@@ -543,6 +543,45 @@ test "a run of lines that end with carriage returns pauses the job" with scenari
   with_input("id,note\n1,a\n" + "2,b\r".repeat(1000) + "\n3,c\n", () => expect_pause("", 2))
 }
 
+fn reject_entry(row: Int, line: Int, reason: Str, text: Str) -> Text {
+  "{row},{line},\"{reason}\",\"{text.replace(`"`, `""`)}\"\n"
+}
+
+const too_many_lines = "more lines than max_lines allows"
+const joined_rows = "2,\"Fragile\n" + "9,ok\n".repeat(999) + "1002,pipe 12\""
+
+test "two stray quotes that join 1,001 lines make a reject and a pause" with scenarios {
+  with_input("id,note\n1,ok\n{joined_rows}\n1003,ok\n", () => {
+    expect_pause(each("", "--checkpoint-every 1K"), 2)
+    set_max_lines(1000)
+    expect run_command("{convert} --continue-after 2")
+      == ended(0, "finished: 3 rows, 2 records, 1 reject")
+    expect read_file("job/records.jsonl")
+      == "\{\"id\":1,\"note\":\"ok\"}\n\{\"id\":1003,\"note\":\"ok\"}\n"
+    expect read_file("job/rejects.csv")
+      == "row,line,reason,text\n" + reject_entry(2, 3, too_many_lines, joined_rows)
+
+    set_max_lines(each(1001, 0))
+    expect_refusal("the column rules changed")
+    expect run_command("{convert}2") == ended(0, "finished: 3 rows, 3 records, 0 rejects")
+  })
+}
+
+test "a row over the limit gets only that reason, and its line ending isn't counted"
+    with scenarios {
+  (second, last) = ("x,\"a\nb\nc\",extra", "4,\"a\nb\nc\"")
+  with_input("id,note\r\n1,\"a\r\nb\"\r\n{second}\n3,ok\n{last}", () => {
+    set_max_lines(2)
+    expect run_command(convert) == ended(0, "finished: 4 rows, 2 records, 2 rejects")
+    expect read_file("job/records.jsonl")
+      == "\{\"id\":1,\"note\":\"a\\r\\nb\"}\n\{\"id\":3,\"note\":\"ok\"}\n"
+    expect read_file("job/rejects.csv")
+      == "row,line,reason,text\n"
+        + reject_entry(2, 4, too_many_lines, second)
+        + reject_entry(4, 8, too_many_lines, last)
+  })
+}
+
 // Ways to lose a run of good lines: what comes before them, their line ending, and what follows.
 // Two stray quotes that make sound CSV aren't among them (see NOTES.md).
 table Damage            | before: Str | ending: Str | after: Str {

@@ -1,5 +1,5 @@
 #!/usr/bin/env python3
-"""Checks that the built program, $PROGRAM, holds neither its input nor a row with broken quotes."""
+"""Checks that the built program, $PROGRAM, holds neither its input nor a row that has swallowed it."""
 import os
 import shutil
 
@@ -30,6 +30,8 @@ inputs = {
     "bad rows": (b"", b"a" * 98 + b",\n", b""),
     "a quote that's never closed": (b'"', b"a\n", b""),
     "text after a closing quote": (b'"', b"a\n", b'"a\nb\n'),
+    "two stray quotes": (b'"', b"a\n", b'"\nb\n'),
+    "two stray quotes around carriage returns": (b'"', b"a\r", b'"'),
     "lines that end with carriage returns": (b"", b"a" * 99 + b"\r", b""),
 }
 for name, parts in inputs.items():
