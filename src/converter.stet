@@ -50,9 +50,7 @@ pub fn Converter.add_rows(self, block: [u8], edit progress: Progress, edit batch
   claim old progress.offset <= progress.offset <= old progress.offset + block.size
   claim if progress.offset == old progress.offset { progress == old progress and batch.is_empty() }
   claim every input: List<u8> {
-    if appears_at(input, block, old progress.offset) {
-      are_from(batch.entries, input, @rules.delimiter_byte())
-    }
+    if appears_at(input, block, old progress.offset) { are_from(batch.entries, input, @rules) }
   }
 
   var at = 0
@@ -60,9 +58,7 @@ pub fn Converter.add_rows(self, block: [u8], edit progress: Progress, edit batch
     invariant progress.offset == old progress.offset + at
     invariant batch.covers(old progress, progress)
     invariant every input: List<u8> {
-      if appears_at(input, block, old progress.offset) {
-        are_from(batch.entries, input, @rules.delimiter_byte())
-      }
+      if appears_at(input, block, old progress.offset) { are_from(batch.entries, input, @rules) }
     }
 
     var row = Scan {}
@@ -84,7 +80,8 @@ pub fn Converter.add_row(self, row: Scan, text: [u8], edit progress: Progress, e
     batch.rejects.size > old batch.rejects.size and batch.records == old batch.records
   }
 
-  // It's a record if, and only if, its cells were found good.
+  // Its cells are checked unless it has a flaw, and it's a record if, and only if, they're good.
+  claim (row.flaw is none) == (Converter.add_record(text: text) called)
   claim (progress.records > old progress.records)
     == (Converter.add_record(text: text) returned none)
 

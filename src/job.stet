@@ -50,7 +50,7 @@ spec fn Job.is_in_step(self) -> Bool {
 
 // Whether those rows are the input's, if the input is `contents`.
 spec fn Job.has_rows_of(self, contents: [u8]) -> Bool {
-  not @input.holds(contents) or are_from(@entries, contents, @converter.rules.delimiter_byte())
+  not @input.holds(contents) or are_from(@entries, contents, @converter.rules)
 }
 
 // Whether the checkpoint has been looked for, and either is missing or has these rules and input.
@@ -388,7 +388,7 @@ fn Job.copy_reject(edit self, row: Scan, reason: Str, edit batch: Batch) {
     if succeeds
         and @input.holds(contents)
         and row.has_found(contents, old @progress.offset, @converter.rules.delimiter_byte()) {
-      @entries.last() is some(entry) and entry.is_from(contents, @converter.rules.delimiter_byte())
+      @entries.last() is some(entry) and entry.is_from(contents, @converter.rules)
     }
   }
 

@@ -4,7 +4,8 @@
 // gap or overlap, and that the outputs have the entries' bytes and no others.
 import ./progress { Progress }
 import ./rejects
-import ./rows { Delimiter, Row }
+import ./rows { Flaw, Row, is_over_limit }
+import ./rules { Rules }
 
 // A job's progress, without its run of bad rows.
 pub spec data Position { offset: Int, line_feeds: Int, records: Int, rejects: Int }
@@ -51,11 +52,15 @@ pub spec fn Entry.reject(self) -> [u8] {
   }
 }
 
-// A record is exactly one line, and a row with a flaw is rejected for it.
+// A record is exactly one line, a row with a flaw is rejected for it, and no other row is rejected
+// for its lines.
 pub spec fn Entry.is_sound(self) -> Bool {
   match @fate {
     :record(line) => @row.flaw is none and line.count_of('\n') == 1 and line.last() == some('\n')
-    :reject(reason) => if @row.flaw is some(flaw) { reason == flaw.message.bytes } else { true }
+    :reject(reason) => match @row.flaw {
+      some(flaw) => reason == flaw.message.bytes
+      none => reason != Flaw.too_many_lines.message.bytes
+    }
   }
 }
 
@@ -69,12 +74,23 @@ pub spec fn is_chain(entries: [Entry], from: Position, to: Position) -> Bool {
 }
 
 // Whether the entry has the row that the input has at its position.
-pub spec fn Entry.is_from(self, input: [u8], delimiter: Delimiter) -> Bool {
-  0 <= @at.offset < input.size and @row == rows.row_at(input, @at.offset, delimiter)
+pub spec fn Entry.is_from(self, input: [u8], rules: Rules) -> Bool {
+  0 <= @at.offset < input.size
+    and @row == rows.row_at(input, @at.offset, rules.delimiter_byte()).with_limit(rules.max_lines)
 }
 
-pub spec fn are_from(entries: [Entry], input: [u8], delimiter: Delimiter) -> Bool {
-  every entry in entries { entry.is_from(input, delimiter) }
+pub spec fn are_from(entries: [Entry], input: [u8], rules: Rules) -> Bool {
+  every entry in entries { entry.is_from(input, rules) }
+}
+
+// No record comes from a row with more lines than its job's limit, and the limit rejects no other.
+pub proof fn limit_is_exact(entry: Entry, input: [u8], rules: Rules) {
+  require entry.is_sound(), entry.is_from(input, rules)
+  claim if is_over_limit(entry.row.text, rules.max_lines) {
+    entry.fate is :reject(_)
+  } else {
+    entry.fate != Fate.reject("more lines than max_lines allows".bytes)
+  }
 }
 
 pub proof fn entries_join(

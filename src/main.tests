@@ -583,7 +583,7 @@ test "a row over the limit gets only that reason, and its line ending isn't coun
 }
 
 // Ways to lose a run of good lines: what comes before them, their line ending, and what follows.
-// Two stray quotes that make sound CSV aren't among them (see NOTES.md).
+// Two stray quotes that make sound CSV depend on max_lines, and have their own tests.
 table Damage            | before: Str | ending: Str | after: Str {
   open_quote_lf         | "\""        | "\n"        | ""
   open_quote_crlf       | "\""        | "\r\n"      | ""
@@ -681,6 +681,78 @@ test "every row comes out once, in order, wherever the job stops" (
 
     expect result.exit_code == 0
     expect read_file("job/records.jsonl") == records
+    expect read_file("job/rejects.csv") == rejects
+  })
+}
+
+table NotePart | text: Str {
+  letter       | "a"
+  quote        | `""`
+  lf           | "\n"
+  cr           | "\r"
+  crlf         | "\r\n"
+}
+
+// What's around a quoted note, and why that row is rejected if there's no limit.
+table Frame   | before: Str | after: Str | reason: Str? {
+  good        | `7,"a`      | `"`        | none
+  bad_id      | `x,"a`      | `"`        | "id: expected a 64-bit integer"
+  after_quote | `7,"a`      | `"b`       | "text after a cell's closing quote"
+  bare_cr     | "7\r,\"a"   | `"`        | "a carriage return with no line feed after it"
+}
+
+type Few = Int where 0 <= it <= 6
+
+test "just the rows over the limit are rejected for it, and they pause a job as broken ones do" (
+  rows: List<(Frame, List<NotePart>, Bool)>,
+  has_last_ending: Bool,
+  limit: Few,
+  pause_after: Few,
+  block_size: u8,
+) with scenarios {
+  var input = "id,note\n", rejects = "row,line,reason,text\n"
+  var records = 0, bad_run = 0, pauses = List<Int>()
+  for index, (frame, note, ends_with_cr) in rows {
+    text = frame.before + note.map(part => part.text).join("") + frame.after
+    var row = copy text
+    if has_last_ending or index < rows.size - 1 {
+      row += if ends_with_cr { "\r\n" } else { "\n" }
+    }
+
+    is_broken = frame is :after_quote | :bare_cr
+    is_too_long = limit != 0 and 1 + max(text.count("\n"), text.count("\r")) > limit
+    reason: Str? = if is_too_long and not is_broken { too_many_lines } else { frame.reason }
+    if reason is some(why) {
+      rejects += reject_entry(index + 1, input.count("\n") + 1, why, text)
+      bad_run += if is_broken or is_too_long {
+        max(max(row.count("\n"), row.count("\r")), 1)
+      } else {
+        1
+      }
+    } else {
+      records += 1
+      bad_run = 0
+    }
+
+    if 0 < pause_after <= bad_run {
+      pauses.push(index + 1)
+      bad_run = 0
+    }
+
+    input += row
+  }
+
+  with_input(input, () => {
+    set_max_lines(limit)
+    options = "--checkpoint-every {Int(block_size) + 1} --pause-after {pause_after}"
+    var last_pause = 0
+    for row in pauses {
+      expect_pause("{options} --continue-after {last_pause}", row)
+      last_pause = row
+    }
+
+    expect run_command("{convert} {options} --continue-after {last_pause}").exit_code == 0
+    expect written_records() == records
     expect read_file("job/rejects.csv") == rejects
   })
 }

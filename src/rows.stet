@@ -3,12 +3,13 @@ part proofs/rows
 
 pub type Delimiter = Ascii where it != '"' and it != '\r' and it != '\n'
 
-// The ways in which a row can break the quoting rules.
+// The ways in which a row can be broken, whatever its cells hold.
 pub table Flaw     | message: Str {
   bare_quote       | "a quote in a cell that doesn't start with one"
   text_after_quote | "text after a cell's closing quote"
   bare_cr          | "a carriage return with no line feed after it"
   unclosed_quote   | "a quote that is never closed"
+  too_many_lines   | "more lines than max_lines allows"
 }
 
 // Where a scan stands in its row.
@@ -103,6 +104,7 @@ spec fn plain_scan(
   decreases piece.size - at
   claim at <= result.2 <= piece.size
   claim result.2 == piece.size or result.0 is :after_lf | :after_crlf
+  claim result.1 == flaw or result.1 is not some(:too_many_lines)
 
   if at == piece.size or place is :after_lf | :after_crlf { return (place, flaw, at) }
   (next, found) = next_place(place, piece[at], delimiter)
@@ -133,6 +135,20 @@ pub spec fn row_at(input: [u8], start: Int, delimiter: Delimiter) -> Row {
     },
     size: end - start,
     line_feeds: input[start..end].count_of('\n'),
+  }
+}
+
+// Whether a row with this text has more lines than a job with this `max_lines` allows.
+pub spec fn is_over_limit(text: [u8], max_lines: u64?) -> Bool {
+  max_lines is some(limit) and 0 < limit < 1 + max(text.count_of('\n'), text.count_of('\r'))
+}
+
+// The row as a job with this `max_lines` sees it. Any other flaw comes first.
+pub spec fn Row.with_limit(self, max_lines: u64?) -> Row {
+  if @flaw is none and is_over_limit(@text, max_lines) {
+    Row { ..self, flaw: some(Flaw.too_many_lines) }
+  } else {
+    self
   }
 }
 
