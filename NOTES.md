@@ -6,7 +6,8 @@ None.
 ## Rules that must always hold
 1. Every input row appears exactly once, among the records or the rejects.
 2. An interrupted conversion ends with the same bytes as an uninterrupted one.
-3. Resuming is refused if the column rules, or the input's size or modification time, changed.
+3. Resuming is refused if the rules, including `max_lines`, or the input's size or modification time,
+   changed.
 4. A checkpoint never counts output that isn't safely on the disk.
 5. No record holds a value that breaks its column's type.
 6. A run of bad rows pauses the job, and it stays paused until someone says to go on.
@@ -14,7 +15,8 @@ None.
 8. A kill loses only about one checkpoint interval's work, and never brings back a pause once the job
    has gone on from it.
 9. A checkpoint that doesn't match its checksum is refused.
-10. A row with broken quotes is never held in memory.
+10. A row with broken quotes, or with more lines than its job's limit, is never held in memory.
+11. No record comes from a row with more lines than its job's limit, and the limit rejects no other row.
 
 ## Other rules
 - Rows are numbered from 1 without the header. Lines are numbered from 1 with it.
@@ -28,13 +30,18 @@ None.
 - A quote opens a cell only at the cell's start, and the cell then runs to the next single quote,
   however far away that is. So a quote that's never closed takes the lines after it into one reject.
 - A reject's text leaves out the row's line ending. rejects.csv always has its header.
-- A row with broken quotes or a lone carriage return counts toward a pause once for each line in it,
-  and at least once, since it may have swallowed good rows. Its lines are its line feeds or its
-  carriage returns, whichever are more.
+- For `max_lines`, a row's lines are one more than the line feeds in its text, or than the carriage
+  returns if those are more. Its text leaves out its line ending. The limit doesn't apply to the header,
+  and doesn't change where a row ends.
+- `max_lines` is a JSON integer of up to 64 bits, so `null`, `"5"`, `5.0` and `1e3` are all invalid.
+- A row with broken quotes, a lone carriage return or too many lines may have swallowed good rows. So
+  it counts toward a pause once for each of its line feeds or its carriage returns, whichever are more,
+  and at least once. Here its line ending is counted, so a last row that has none can count one less.
 - A job can pause at its last row. `--continue-after` does nothing unless the job is already paused
   at that row, and the count of bad rows then starts again from 0.
-- Rules are compared by meaning, so reformatting the file is no change. The input may be moved, if it
-  keeps its size and modification time. Both are checked even when the job has finished.
+- Rules are compared by meaning, so reformatting the file or writing out a default is no change. The
+  input may be moved, if it keeps its size and modification time. Both are checked even when the job
+  has finished.
 - A checkpoint with no checksum is believed, so that an upgrade loses no job. It gets one at its next
   save.
 - Bytes past an output's checkpoint are trimmed when the job goes on. If it has finished, they mean

@@ -64,6 +64,7 @@ pub fn Converter.add_rows(self, block: [u8], edit progress: Progress, edit batch
     var row = Scan {}
     row.add(block[at..], @rules.delimiter_byte())
     if not row.has_ended() { return }
+    row.apply_limit(@rules.max_lines)
     @add_row(row, block[at..at + row.text_size()], edit progress, edit batch)
     at += row.size
   }

@@ -357,7 +357,8 @@ fn Job.convert_long_row(edit self, edit batch: Batch) {
 
   start = @progress.offset
   delimiter = @converter.rules.delimiter_byte()
-  row = @input.scan_row(start, delimiter)
+  var row = @input.scan_row(start, delimiter)
+  row.apply_limit(@converter.rules.max_lines)
   if row.flaw is some(flaw) {
     @copy_reject(row, flaw.message, edit batch)
   } else {
@@ -377,6 +378,7 @@ fn Job.copy_reject(edit self, row: Scan, reason: Str, edit batch: Batch) {
       and entry.at == position_of(old @progress)
       and entry.end() == position_of(@progress)
       and entry.row == row.with_text(entry.row.text)
+      and entry.row.text.size == max(row.text_size(), 0)
       and entry.fate == Fate.reject(reason.bytes)
       and @records.added == old @records.added
       and @rejects.added == old @rejects.added + entry.reject()
@@ -385,10 +387,8 @@ fn Job.copy_reject(edit self, row: Scan, reason: Str, edit batch: Batch) {
   }
 
   claim every contents: List<u8> {
-    if succeeds
-        and @input.holds(contents)
-        and row.has_found(contents, old @progress.offset, @converter.rules.delimiter_byte()) {
-      @entries.last() is some(entry) and entry.is_from(contents, @converter.rules)
+    if succeeds and @input.holds(contents) and old @progress.offset <= contents.size {
+      @entries.last() is some(entry) and appears_at(contents, entry.row.text, old @progress.offset)
     }
   }
 

@@ -582,6 +582,13 @@ test "a row over the limit gets only that reason, and its line ending isn't coun
   })
 }
 
+test "the limit doesn't apply to the header" with scenarios {
+  with_input("\"a\nb\"\nx\n", () => {
+    write_file("rules.json", `{"max_lines": 1, "columns": [{"name": "a\nb", "type": "text"}]}`)
+    expect run_command(convert) == ended(0, "finished: 1 row, 1 record, 0 rejects")
+  })
+}
+
 // Ways to lose a run of good lines: what comes before them, their line ending, and what follows.
 // Two stray quotes that make sound CSV depend on max_lines, and have their own tests.
 table Damage            | before: Str | ending: Str | after: Str {

@@ -40,6 +40,15 @@ pub fn Scan.text_size(self) -> Int {
 // How many lines end in the row, whether they end with LF, CR LF or CR alone.
 pub fn Scan.lines(self) -> Int { max(@line_feeds, @carriage_returns) }
 
+// How many lines the row's text has. That leaves out its line ending.
+fn Scan.text_lines(self) -> Int {
+  1 + match @place {
+    :after_lf => max(@line_feeds - 1, @carriage_returns)
+    :after_crlf => @lines() - 1
+    else => @lines()
+  }
+}
+
 // The grammar: where one more byte leads, and the flaw that it shows.
 fn next_place(place: Place, byte: u8, delimiter: Delimiter) -> (Place, Flaw?) {
   if place is :quoted {
@@ -162,6 +171,7 @@ pub spec fn Scan.is_within(self, input: [u8], start: Int, delimiter: Delimiter) 
     and plain_scan(@place, @flaw, input, start + @size, delimiter)
       == plain_scan(:cell_start, none, input, start, delimiter)
     and @line_feeds == input[start..start + @size].count_of('\n')
+    and @carriage_returns == input[start..start + @size].count_of('\r')
 }
 
 // Whether this scan has found the row that starts at `start`.
@@ -171,6 +181,8 @@ pub spec fn Scan.has_found(self, input: [u8], start: Int, delimiter: Delimiter) 
   @size == row.size
     and @flaw == row.flaw
     and @line_feeds == row.line_feeds
+    and @carriage_returns == input[start..start + @size].count_of('\r')
+    and @place == plain_scan(:cell_start, none, input, start, delimiter).0
     and row.text == input[start..start + max(@size - ending_size(@place), 0)]
 }
 
@@ -178,6 +190,7 @@ pub spec fn Scan.has_found(self, input: [u8], start: Int, delimiter: Delimiter) 
 pub fn Scan.add(edit self, piece: [u8], delimiter: Delimiter) {
   claim (@place, @flaw, @size - old @size) == plain_scan(old @place, old @flaw, piece, 0, delimiter)
   claim @line_feeds == old @line_feeds + piece[..@size - old @size].count_of('\n')
+  claim @carriage_returns == old @carriage_returns + piece[..@size - old @size].count_of('\r')
   claim every input: List<u8>, start: Int {
     if (old self).is_within(input, start, delimiter)
         and appears_at(input, piece, start + old @size) {
@@ -185,7 +198,7 @@ pub fn Scan.add(edit self, piece: [u8], delimiter: Delimiter) {
     }
   } by {
     piece_is_part(old @place, old @flaw, piece, 0, input, start + old @size, delimiter)
-    line_feeds_add_up(input, start, start + old @size, piece, @size - old @size)
+    line_breaks_add_up(input, start, start + old @size, piece, @size - old @size)
   }
 
   var at = 0
@@ -209,6 +222,22 @@ pub fn Scan.add(edit self, piece: [u8], delimiter: Delimiter) {
 pub fn Scan.end_input(edit self) {
   if @place is :quoted { @flaw = :unclosed_quote }
   if @place is :after_cr and @flaw is none { @flaw = :bare_cr }
+}
+
+// Gives a row that has been scanned to its end a flaw if it has too many lines. Two stray quotes
+// make sound CSV of all the rows between them, and this is the only sign of it.
+pub fn Scan.apply_limit(edit self, max_lines: u64?) {
+  claim every input: List<u8>, start: Int, delimiter: Delimiter {
+    if (old self).has_found(input, start, delimiter) {
+      @flaw == row_at(input, start, delimiter).with_limit(max_lines).flaw
+    }
+  } by {
+    ends_as_its_place_says(:cell_start, none, input, start, start, delimiter)
+  }
+
+  if @flaw is none and max_lines is some(limit) and 0 < limit < @text_lines() {
+    @flaw = :too_many_lines
+  }
 }
 
 // Calls `visit` with each cell's position and value, and returns the number of cells. `row` has no

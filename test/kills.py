@@ -14,6 +14,7 @@ import subprocess
 import time
 
 ROWS = 400_000
+MAX_LINES = 40_001
 rng = random.Random(1)
 
 
@@ -25,6 +26,8 @@ def write_input():
         for row in range(1, ROWS + 1):
             amount = "n/a" if rng.random() < 0.05 else f"{rng.randrange(10**7) / 100:.2f}"
             note = "longer than a block\n" * 40_000 if row % 100_000 == 0 else rng.choice(notes)
+            if row % 100_000 == 50_000:
+                note = "one line too many\n" * MAX_LINES
             writer.writerow([row, amount, note])
 
     columns = [
@@ -33,11 +36,11 @@ def write_input():
         {"name": "note", "type": "text", "optional": True},
     ]
     with open("rules.json", "w") as file:
-        json.dump({"columns": columns}, file)
+        json.dump({"columns": columns, "max_lines": MAX_LINES}, file)
 
 
 def start(job, *options):
-    command = [os.environ["PROGRAM"], "in.csv", "--rules", "rules.json", "--job", job, *options]
+    command = [os.environ["PROGRAM"], "in.csv", "--rules", "rules.json", "--job", job, "--pause-after", "0", *options]
     return subprocess.Popen(command, stderr=subprocess.DEVNULL)
 
 
@@ -78,7 +81,7 @@ def check_against_python(job):
         next(rows)
         line = 2
         for number, amount, note in rows:
-            if amount == "n/a":
+            if amount == "n/a" or note.count("\n") >= MAX_LINES:
                 reject = next(rejects)
                 assert (reject["row"], reject["line"]) == (number, str(line)), reject
                 assert list(csv.reader([reject["text"]])) == [[number, amount, note]], reject
