@@ -80,6 +80,25 @@ test "a header that doesn't match the rules starts no job" with scenarios {
   })
 }
 
+fn wrong_name(shown: Str, position: Int, name: Str) -> CommandResult {
+  ended(
+    2,
+    "the input's header has \"{shown}\" in column {position}, where the rules have \"{name}\"",
+  )
+}
+
+test "a header's cell of 81 characters is shown as its first 80" with scenarios {
+  with_input("id,{"é".repeat(79)}ZQ\n1,ok\n", () => {
+    expect run_command(convert) == wrong_name("{"é".repeat(79)}Z...", 2, "note")
+  })
+}
+
+test "a stray quote in the header doesn't put the export in the message" with scenarios {
+  with_input("id,\"note\n" + "1,ok\n".repeat(1000) + "2,pipe 12\"\n", () => {
+    expect run_command(convert) == wrong_name(`note\x0a` + `1,ok\x0a`.repeat(15) + "...", 2, "note")
+  })
+}
+
 test "bad rules and an input that can't be read are reported" with scenarios {
   with_input(sample, () => {
     expect run_command(convert.replace("in.csv", "x")) == ended(1, `"x": no such file or folder`)
