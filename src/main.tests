@@ -99,6 +99,35 @@ test "a stray quote in the header doesn't put the export in the message" with sc
   })
 }
 
+// One code point, as it's written in a quoted cell and as a message shows it.
+table Character | written: Str | shown: Str {
+  letter        | "a"          | "a"
+  accent        | "\u{301}"    | "\u{301}"
+  euro          | "€"          | "€"
+  clef          | "𝄞"          | "𝄞"
+  quote         | `""`         | `"`
+  line_feed     | "\n"         | `\x0a`
+}
+
+test "a wrong header's cell is shown whole up to 80 characters, and cut short after that" (
+  first: Character,
+  others: List<Character>,
+) with scenarios {
+  pattern = [first] + others
+  with_input(
+    "",
+    () => for size in [0, 1, 79, 80, 81, 84, 500] {
+      cell = List.filled_by(size, at => pattern[at % pattern.size])
+      written = cell.map(character => character.written).join("")
+      var shown = cell.first_items(80).map(character => character.shown).join("")
+      if size > 80 { shown += "..." }
+
+      write_file("in.csv", "\"{written}\",note\n")
+      expect run_command(convert) == wrong_name(shown, 1, "id")
+    },
+  )
+}
+
 test "bad rules and an input that can't be read are reported" with scenarios {
   with_input(sample, () => {
     expect run_command(convert.replace("in.csv", "x")) == ended(1, `"x": no such file or folder`)
