@@ -20,6 +20,8 @@ None.
 
 ## Other rules
 - Rows are numbered from 1 without the header. Lines are numbered from 1 with it.
+- The message for a wrong header shows a cell of more than 80 Unicode code points as its first 80 and
+  then `...`.
 - A blank line is a row with one empty cell, so it's rejected unless the only column is optional.
 - A quoted empty cell is the same as an unquoted one. Spaces around a value aren't trimmed.
 - A timestamp loses any places after the ninth, and a leap second becomes the next second.

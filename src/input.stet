@@ -17,6 +17,7 @@ pub data BadHeader { reason: Text }
 pub data WrongSize {}
 
 const byte_order_mark = "\u{feff}"
+const max_shown_chars = 80
 
 // Refuses a pipe or a device, which has no position to come back to.
 pub fn Input.open(path: Path, block_size: BlockSize) -> Input {
@@ -134,7 +135,8 @@ fn check_names(header: [u8], rules: Rules) {
   var mismatch: Text? = none
   count = rows.each_cell(text, rules.delimiter_byte(), (index, name) => {
     if mismatch is none and rules.columns.get(index) is some(column) and column.name != name {
-      mismatch = "has \"{name}\" in column {index + 1}, where the rules have \"{column.name}\""
+      shown = shortened(name)
+      mismatch = "has \"{shown}\" in column {index + 1}, where the rules have \"{column.name}\""
     }
   })
 
@@ -145,4 +147,9 @@ fn check_names(header: [u8], rules: Rules) {
   }
 
   if mismatch is some(reason) { fail BadHeader { reason } }
+}
+
+// A stray quote can put most of the input in one of the header's cells.
+fn shortened(cell: Str) -> Text {
+  if cell.char_count() > max_shown_chars { "{cell.first_chars(max_shown_chars)}..." } else { cell }
 }
