@@ -56,7 +56,7 @@ pub fn Converter.add_rows(self, block: [u8], edit progress: Progress, edit batch
   var at = 0
   while not progress.must_pause(@pause_after) {
     invariant progress.offset == old progress.offset + at
-    invariant batch.covers(old progress, progress)
+    invariant batch.covers(old progress, progress)  // Each row so far has its one entry.
     invariant every input: List<u8> {
       if appears_at(input, block, old progress.offset) { are_from(batch.entries, input, @rules) }
     }
