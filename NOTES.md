@@ -6,8 +6,8 @@ None.
 ## Rules that must always hold
 1. Every input row appears exactly once, among the records or the rejects.
 2. An interrupted conversion ends with the same bytes as an uninterrupted one.
-3. Resuming is refused if the rules, including `max_lines`, or the input's size or modification time,
-   changed.
+3. Resuming is refused if the rules, including `max_lines` and any column's resulting settings, or the
+   input's size or modification time, changed.
 4. A checkpoint never counts output that isn't safely on the disk.
 5. No record holds a value that breaks its column's type.
 6. A run of bad rows pauses the job, and it stays paused until someone says to go on.
@@ -17,13 +17,28 @@ None.
 9. A checkpoint that doesn't match its checksum is refused.
 10. A row with broken quotes, or with more lines than its job's limit, is never held in memory.
 11. No record comes from a row with more lines than its job's limit, and the limit rejects no other row.
+12. A value in its column's declared form gives the same bytes in the record as it does in the standard
+    form, which is that of a column with no settings. A cell in any other form is rejected.
+13. One job never reads a column in two ways, however often it's killed or its rules file is edited.
 
 ## Other rules
 - Rows are numbered from 1 without the header. Lines are numbered from 1 with it.
 - The message for a wrong header shows a cell of more than 80 Unicode code points as its first 80 and
   then `...`.
 - A blank line is a row with one empty cell, so it's rejected unless the only column is optional.
-- A quoted empty cell is the same as an unquoted one. Spaces around a value aren't trimmed.
+- A quoted empty cell is the same as an unquoted one. With `trim`, so is a quoted cell of only spaces
+  and tabs.
+- `trim` applies to cells and not to the rules' words, so with it a word that starts or ends with a space
+  matches nothing.
+- A setting beside `columns` has to have a valid value even if it covers no column, but changing it is
+  then no change to the rules. Two settings clash only if one column ends up with both.
+- A column's own setting that doesn't fit its type is invalid even if it's the default. No setting may
+  be `null`.
+- With `"decimal_mark": ","`, a point in a number is rejected unless it's the `thousands` mark. A float's
+  whole part may be grouped when it has an exponent, but the exponent may not.
+- `assume_offset` is spelled only as `Z`, `+HH:MM` or `-HH:MM`, so `z`, `+0530` and `+05` are invalid
+  there. `-00:00` means `Z`. A date with no time is still not a timestamp.
+- `assume_offset`, `thousands` and `decimal_mark` don't change the wording of a reason.
 - A timestamp loses any places after the ninth, and a leap second becomes the next second.
 - A byte-order mark at the start is skipped, and the last row needs no line ending.
 - A row is rejected if it has a quote in an unquoted cell, text after a closing quote, a lone carriage
