@@ -133,13 +133,13 @@ fn Converter.add_record(self, text: [u8], edit out: Text) -> Text? {
 
   row = text.utf8() else return "not valid UTF-8"
   var reasons = List<Text>()
-  count = rows.each_cell(row, @rules.delimiter_byte(), (index, cell) => {
+  count = rows.each_cell(row, @rules.delimiter_byte(), (index, cell, is_quoted) => {
     invariant out.bytes.starts_with((old out).bytes)
     invariant out.bytes.count_of('\n') == (old out).bytes.count_of('\n')
 
     column = @rules.columns.get(index) else return
     out.add(@keys[index])
-    if values.add_value(edit out, column, cell) is some(problem) {
+    if values.add_cell(edit out, column, cell, is_quoted) is some(problem) {
       reasons.push(describe(column, problem))
     }
   })

@@ -133,7 +133,7 @@ pub fn Input.skip_header(self, rules: Rules) -> Progress {
 fn check_names(header: [u8], rules: Rules) {
   text = header.utf8() else fail BadHeader { reason: "isn't valid UTF-8" }
   var mismatch: Text? = none
-  count = rows.each_cell(text, rules.delimiter_byte(), (index, name) => {
+  count = rows.each_cell(text, rules.delimiter_byte(), (index, name, _) => {
     if mismatch is none and rules.columns.get(index) is some(column) and column.name != name {
       shown = shortened(name)
       mismatch = "has \"{shown}\" in column {index + 1}, where the rules have \"{column.name}\""

@@ -254,6 +254,8 @@ test "resuming is refused if any rule changed" with scenarios {
     (`"text"`, `"text", "optional": true`),
     ("]", `], "delimiter": ";"`),
     ("]", `], "header": false`),
+    ("]", `], "trim": true`),
+    (`"text"`, `"text", "null_words": ["last"]`),
   )
   with_input(sample, () => {
     leave_interrupted_job()
@@ -826,5 +828,42 @@ test "any bytes at all convert the same way in small blocks as in large" (
     for name in ["records.jsonl", "rejects.csv", "checkpoint.json"] {
       expect read_file_bytes("job/{name}") == read_file_bytes("job2/{name}")
     }
+  })
+}
+
+fn set_rules(shared: Str, columns: [Str]) {
+  write_file("rules.json", "\{{shared}, \"columns\": [{columns.join(", ")}]}")
+}
+
+fn expect_output(records: [Str], rejects: [Str]) {
+  expect read_file("job/records.jsonl") == "{records.join("\n")}\n"
+  expect read_file("job/rejects.csv") == "row,line,reason,text\n{rejects.join("\n")}\n"
+}
+
+test "cells are trimmed and null words are empty, but a reject keeps its text" with scenarios {
+  rows = " 1\t, NULL ,\"NULL\"\n-1,2,x\n3,\"NULL\",x\n4,null,x\n\" 5 \",-1,\"  \"\n6,1, \"x\"\n"
+  with_input("id,stock,note\n{rows}", () => {
+    set_rules(`"trim": true, "null_words": ["NULL", "-1"]`, [
+      `{"name": "id", "type": "integer"}`,
+      `{"name": "stock", "type": "integer", "optional": true}`,
+      `{"name": "note", "type": "text", "optional": true}`,
+    ])
+    expect run_command(convert) == ended(0, "finished: 6 rows, 2 records, 4 rejects")
+    expect_output(
+      [`{"id":1,"stock":null,"note":"NULL"}`, `{"id":5,"stock":null,"note":null}`],
+      [
+        `2,3,"id: is empty","-1,2,x"`,
+        `3,4,"stock: expected a 64-bit integer","3,""NULL"",x"`,
+        `4,5,"stock: expected a 64-bit integer","4,null,x"`,
+        `6,7,"a quote in a cell that doesn't start with one","6,1, ""x"""`,
+      ],
+    )
+  })
+}
+
+test "the header isn't trimmed" with scenarios {
+  with_input("id, note\n", () => {
+    write_file("rules.json", id_and_note.replace("]", `], "trim": true`))
+    expect run_command(convert) == wrong_name(" note", 2, "note")
   })
 }

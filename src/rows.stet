@@ -240,9 +240,9 @@ pub fn Scan.apply_limit(edit self, max_lines: u64?) {
   }
 }
 
-// Calls `visit` with each cell's position and value, and returns the number of cells. `row` has no
-// line ending, and its scan found no flaw.
-pub fn each_cell(row: Str, delimiter: Delimiter, visit: fn(Int, Str)) -> Int {
+// Calls `visit` with each cell's position, its value and whether it's quoted, and returns the
+// number of cells. `row` has no line ending, and its scan found no flaw.
+pub fn each_cell(row: Str, delimiter: Delimiter, visit: fn(Int, Str, Bool)) -> Int {
   var at = 0, count = 0
   while at <= row.size {
     var end = at
@@ -255,10 +255,14 @@ pub fn each_cell(row: Str, delimiter: Delimiter, visit: fn(Int, Str)) -> Int {
       }
 
       value = row[at + 1..end - 1]
-      if parts == 1 { visit(count, value) } else { visit(count, value.replace(`""`, `"`)) }
+      if parts == 1 {
+        visit(count, value, true)
+      } else {
+        visit(count, value.replace(`""`, `"`), true)
+      }
     } else {
       end += row.bytes[at..].find_or_end(delimiter)
-      visit(count, row[at..end])
+      visit(count, row[at..end], false)
     }
 
     at = end + 1

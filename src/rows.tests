@@ -14,7 +14,7 @@ fn first_row(input: Str) -> (Str, Flaw?) {
 
 fn cells_of(row: Str) -> List<Text> {
   var cells = List<Text>()
-  count = each_cell(row, ',', (_, cell) => cells.push(cell))
+  count = each_cell(row, ',', (_, cell, _) => cells.push(cell))
   expect count == cells.size
   cells
 }

@@ -1,6 +1,8 @@
 // The column rules: how the input is laid out, and what each column holds.
+import format { Flat }
 import json { Json }
 import ./rows { Delimiter }
+import ./styles { Style }
 
 pub table ColumnType | description: Str {
   text               | "text"
@@ -13,7 +15,13 @@ pub table ColumnType | description: Str {
 }
 
 pub type ColumnName = Text where not it.is_empty(), "can't be empty"
-pub data Column { name: ColumnName, kind: ColumnType, is_optional: Bool = false }
+
+pub data Column {
+  name: ColumnName,
+  kind: ColumnType,
+  is_optional: Bool = false,
+  style: Flat<Style> = Flat(Style {}),
+}
 
 pub Column is Json {
   kind as "type"
@@ -34,6 +42,9 @@ pub data Rules {
   // The most lines that a row may have, or 0 for no limit. A new job fills in the default, so a
   // job's own rules have none only if it was begun before there were limits.
   max_lines: u64? = none,
+
+  // The settings beside `columns`. `parse` moves them onto the columns, so a job has none here.
+  shared_style: Flat<Style> = Flat(Style {}),
 }
 
 pub Rules is Json {
@@ -48,7 +59,15 @@ fn are_usable(columns: [Column]) -> Bool {
 }
 
 // An unknown key is refused, since a misspelled "optional" would reject good rows for hours.
-pub fn parse(source: [u8]) -> Rules { json.decode_strict<Rules>(source) }
+pub fn parse(source: [u8]) -> Rules {
+  var rules = json.decode_strict<Rules>(source)
+  shared = replace(edit rules.shared_style, Flat(Style {}))
+  for edit column in rules.columns {
+    column.style = Flat(styles.resolve(column.style.value, shared.value))
+  }
+
+  rules
+}
 
 pub fn Rules.delimiter_byte(self) -> Delimiter { Delimiter(@delimiter[0]) }
 

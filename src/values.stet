@@ -2,11 +2,26 @@
 import json
 import time
 import ./rules { Column }
+import ./styles { Style }
 
 pub type Problem = missing | wrong_type
 
 const digits = ascii_set("0123456789")
 const zero = ascii_set("0")
+const blanks = ascii_set(" \t")
+
+// Adds the value of a cell that's written in its column's style to `out`. If the cell has a
+// problem, it adds nothing and returns that.
+pub fn add_cell(edit out: Text, column: Column, cell: Str, is_quoted: Bool) -> Problem? {
+  add_value(edit out, column, contents(column.style.value, cell, is_quoted))
+}
+
+// Returns the cell as `trim` leaves it, or nothing if it's a word for null.
+fn contents(style: Style, cell: Str, is_quoted: Bool) -> Str {
+  trimmed = if style.trim == true { cell.trim_chars(blanks) } else { cell }
+  is_null = style.null_words is some(words) and not is_quoted and words.any(word => word == trimmed)
+  if is_null { "" } else { trimmed }
+}
 
 // Whether `value` is JSON that the column may have for this cell.
 spec fn is_value_for(column: Column, cell: Str, value: [u8]) -> Bool {
@@ -32,8 +47,8 @@ spec fn is_value_for(column: Column, cell: Str, value: [u8]) -> Bool {
   }
 }
 
-// Adds the cell's value to `out`. If the cell has a problem, it adds nothing and returns that.
-pub fn add_value(edit out: Text, column: Column, cell: Str) -> Problem? {
+// Does the same as `add_cell` for a cell in the standard form, that of a column with no settings.
+fn add_value(edit out: Text, column: Column, cell: Str) -> Problem? {
   claim out.bytes.starts_with((old out).bytes)
   claim out.bytes.count_of('\n') == (old out).bytes.count_of('\n')
   claim if result is none {

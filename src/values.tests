@@ -1,3 +1,4 @@
+import format { Flat }
 import ./rules { ColumnType }
 
 // Returns the cell as JSON, or none if it has the wrong type.
@@ -97,4 +98,31 @@ test "any text reads back from its JSON" (cell: Text) {
   if not cell.is_empty() {
     expect json.decode<Text>(converted(:text, cell) else "") == cell
   }
+}
+
+// Returns the cell as JSON, or none if it has the wrong type, in an optional column of this style.
+fn styled(kind: ColumnType, style: Style, cell: Str, is_quoted: Bool = false) -> Text? {
+  var out = ""
+  column = Column { name: "a", kind, is_optional: true, style: Flat(style) }
+  problem = add_cell(edit out, column, cell, is_quoted)
+  if problem is none { return out }
+  expect problem == :wrong_type and out == ""
+  none
+}
+
+test "trim drops only spaces and tabs, and only from the ends" {
+  (style, is_quoted) = (Style { trim: true }, each(false, true))
+  expect styled(:text, style, " \ta b\t ", is_quoted) == `"a b"`
+  expect styled(:text, style, " \na\u{a0} ", is_quoted) == "\"\\na\u{a0}\""
+  expect styled(each(ColumnType.all), style, " \t", is_quoted) == "null"
+}
+
+test "a null word has to be exact and unquoted" {
+  style = Style { null_words: ["NULL", "-1"] }
+  expect styled(each(ColumnType.all), style, each("NULL", "-1")) == "null"
+  expect styled(:integer, style, "-1", is_quoted: true) == "-1"
+  expect styled(:integer, style, "-01") == "-1"
+  expect styled(:text, style, "null") == `"null"`
+  expect styled(:text, style, " NULL") == `" NULL"`
+  expect styled(:text, Style { ..style, trim: true }, " NULL") == "null"
 }
