@@ -153,8 +153,10 @@ fn Converter.add_record(self, text: [u8], edit out: Text) -> Text? {
 }
 
 fn describe(column: Column, problem: values.Problem) -> Text {
+  style = column.style.value
   match problem {
     :missing => "{column.name}: is empty"
+    :wrong_type if style.has_boolean_words() => "{column.name}: expected a word for true or false"
     :wrong_type => "{column.name}: expected {column.kind.description}"
   }
 }

@@ -10,7 +10,7 @@ import ./input { BadHeader, Input, WrongSize }
 import ./job { Busy, OutputWithoutCheckpoint }
 import ./output { Altered }
 import ./progress { Progress }
-import ./rules
+import ./rules { BadColumn }
 
 // Converts delimited text to typed records. After an interruption, the same command resumes.
 data Options {
@@ -115,6 +115,9 @@ fn main() -> u8 {
       io.Error(e) => report(:failed, "{e}")
       WrongSize(_) => report(:failed, "the input has more bytes than its size says")
       json.Error(e) => report(:bad_usage, "the rules are invalid: {e}")
+      BadColumn(e) => {
+        report(:bad_usage, "the rules are invalid: column \"{e.name}\" {e.mistake.message}")
+      }
       BadHeader(e) => report(:bad_usage, "the input's header {e.reason}")
       Change(change) => refuse(change.message)
       Unreadable(e) => refuse("{checkpoint.file_name} is damaged: {e.reason}")

@@ -867,3 +867,16 @@ test "the header isn't trimmed" with scenarios {
     expect run_command(convert) == wrong_name(" note", 2, "note")
   })
 }
+
+test "a bad boolean's reason changes only if the words mean something else" with scenarios {
+  (words, reason) = each(
+    (`"true_words": ["1", "TRUE"]`, "true, false, 1 or 0"),
+    (`"true_words": ["1"]`, "a word for true or false"),
+    (`"false_words": ["f"]`, "a word for true or false"),
+  )
+  with_input("paid\n1\nx\n", () => {
+    set_rules(words, [`{"name": "paid", "type": "boolean"}`])
+    expect run_command(convert).exit_code == 0
+    expect_output([`{"paid":true}`], ["2,3,\"paid: expected {reason}\",\"x\""])
+  })
+}

@@ -2,7 +2,7 @@
 import format { Flat }
 import json { Json }
 import ./rows { Delimiter }
-import ./styles { Style }
+import ./styles { Mistake, Style }
 
 pub table ColumnType | description: Str {
   text               | "text"
@@ -52,6 +52,8 @@ pub Rules is Json {
   null_is_none = false
 }
 
+pub data BadColumn { name: Text, mistake: Mistake }
+
 const default_max_lines = 1000
 
 fn are_usable(columns: [Column]) -> Bool {
@@ -63,7 +65,11 @@ pub fn parse(source: [u8]) -> Rules {
   var rules = json.decode_strict<Rules>(source)
   shared = replace(edit rules.shared_style, Flat(Style {}))
   for edit column in rules.columns {
-    column.style = Flat(styles.resolve(column.style.value, shared.value))
+    style = styles.resolve(column.kind, column.style.value, shared.value) catch mistake {
+      fail BadColumn { name: column.name, mistake }
+    }
+
+    column.style = Flat(style)
   }
 
   rules

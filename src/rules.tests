@@ -51,20 +51,32 @@ fn object(members: [Text]) -> Text {
   "\{" + members.filter(member => not member.is_empty()).join(", ") + "}"
 }
 
-// Each setting with another value than its default, and with its default.
-table Example | changed: Str          | unchanged: Str {
-  trim        | `"trim": true`        | `"trim": false`
-  null_words  | `"null_words": ["x"]` | `"null_words": []`
+// Each setting with another value than its default, with its default, and the types that it fits.
+table Example | changed: Str | unchanged: Str          | kinds: Str {
+  trim        | `true`       | `false`                 | "any"
+  null_words  | `["x"]`      | `[]`                    | "any"
+  true_words  | `["y"]`      | `["TRUE", "1", "true"]` | "boolean"
+  false_words | `["n"]`      | `["False", "0"]`        | "boolean"
 }
 
 test "a shared setting covers a column that it fits, unless the column has its own" {
   (example, kind) = (each(Example.all), each(ColumnType.all))
+  changed = "\"{example.name}\": {example.changed}"
+  unchanged = "\"{example.name}\": {example.unchanged}"
   plain = parse(with_settings(kind))
-  shared = parse(with_settings(kind, shared: example.changed))
-  expect shared != plain
-  expect parse(with_settings(kind, example.changed, each("", example.unchanged))) == shared
-  expect parse(with_settings(kind, example.unchanged, example.changed)) == plain
-  expect parse(with_settings(kind, shared: example.unchanged)) == plain
+  shared = parse(with_settings(kind, shared: changed))
+  expect parse(with_settings(kind, shared: unchanged)) == plain
+  if example.kinds == "any" or example.kinds.contains(kind.name) {
+    expect shared != plain
+    expect parse(with_settings(kind, changed, each("", unchanged))) == shared
+    expect parse(with_settings(kind, unchanged, changed)) == plain
+  } else {
+    expect shared == plain
+    expect parse(with_settings(kind, each(changed, unchanged))) fails BadColumn {
+      mistake: :misfit,
+      ..,
+    }
+  }
 }
 
 test "settings are compared by meaning" {
@@ -72,6 +84,10 @@ test "settings are compared by meaning" {
     (ColumnType.text, `"null_words": ["a", "b"]`, `"null_words": ["b", "a", "b"]`, true),
     (ColumnType.text, `"null_words": ["a"]`, `"null_words": ["A"]`, false),
     (ColumnType.text, `"null_words": ["a"]`, `"null_words": ["a", "b"]`, false),
+    (ColumnType.boolean, `"true_words": ["a", "B"]`, `"true_words": ["b", "A", "a"]`, true),
+    (ColumnType.boolean, `"false_words": ["a", "B"]`, `"false_words": ["b", "A", "a"]`, true),
+    (ColumnType.boolean, `"true_words": ["é"]`, `"true_words": ["É"]`, false),
+    (ColumnType.boolean, `"true_words": ["a"]`, `"false_words": ["a"]`, false),
   )
   expect (parse(with_settings(kind, first)) == parse(with_settings(kind, second))) == is_same
 }
@@ -80,6 +96,8 @@ test "a setting with a wrong value is refused, wherever it is" {
   (kind, name, values) = each(
     (ColumnType.text, "trim", `null|1|"true"`),
     (ColumnType.text, "null_words", `null|"x"|[""]|["x", ""]|[1]|[null]`),
+    (ColumnType.boolean, "true_words", `null|"x"|[]|["x", ""]|[true]`),
+    (ColumnType.boolean, "false_words", `null|"x"|[]|["x", ""]|[0]`),
   )
   for value in values.split('|') {
     setting = "\"{name}\": {value}"
@@ -92,4 +110,16 @@ test "a setting that's misspelled or given twice is refused" {
   setting = each(`"trimmed": true`, `"trim": true, "trim": false`)
   expect problem(with_settings(:text, setting)).contains("trim")
   expect problem(with_settings(:text, shared: setting)).contains("trim")
+}
+
+test "a column's words for true and false can't overlap, wherever they come from" {
+  (own, shared) = each(
+    (`"true_words": ["y", "x"], "false_words": ["X"]`, ""),
+    (`"true_words": ["x"]`, `"false_words": ["x"]`),
+    (`"true_words": ["0"]`, ""),
+    ("", `"false_words": ["TRUE"]`),
+  )
+  expect parse(with_settings(:boolean, own, shared)) fails BadColumn { mistake: :shared_word, .. }
+  expect problem(with_settings(:text, shared: shared)) == "none"
+  expect problem(with_settings(:boolean, `"false_words": ["n"]`, shared)) == "none"
 }

@@ -1,23 +1,66 @@
 // The settings that say how an export writes a column's values.
 import json { Json }
+import ./rules { ColumnType }
 
 pub type Word = Text where not it.is_empty(), "can't be empty"
+pub type BooleanWords = List<Word> where not it.is_empty(), "needs at least one word"
 
 // In a rules file, none is a setting that's left out. Once a style is resolved, it's the default.
 // None isn't saved, so the checkpoints from before there were styles keep their checksums.
-pub data Style { trim: Bool? = none, null_words: List<Word>? = none }
+pub data Style {
+  trim: Bool? = none,
+  null_words: List<Word>? = none,
+  true_words: BooleanWords? = none,
+  false_words: BooleanWords? = none,
+}
 
 pub Style is Json { null_is_none = false }
 
-// Returns the style that results from a column's own settings and the shared ones. Each setting is
-// put in one form, so that styles with the same meaning are equal.
-pub fn resolve(take own: Style, shared: Style) -> Style {
+// These are in the form that `as_boolean_set` gives.
+pub const default_true_words: BooleanWords = ["1", "true"]
+pub const default_false_words: BooleanWords = ["0", "false"]
+
+// What can be wrong with a column's settings, though each has a valid value.
+pub table Mistake | message: Str {
+  misfit          | "has a setting that doesn't fit its type"
+  shared_word     | "has the same word in true_words and false_words"
+}
+
+// Returns the style that results from a column's own settings and the shared ones.
+pub fn resolve(kind: ColumnType, take own: Style, shared: Style) -> Style {
+  if own.fitted_to(kind) != own { fail Mistake.misfit }
+
+  style = own.over(shared.fitted_to(kind)).canonical()
+  if style.shares_a_word() { fail Mistake.shared_word }
+  style
+}
+
+// Returns just the settings that fit a column of this type.
+fn Style.fitted_to(self, kind: ColumnType) -> Style {
   Style {
-    trim: unless_default(own.trim else shared.trim, false),
-    null_words: unless_default(
-      (own.null_words else shared.null_words).map(words => as_set(words)),
-      [],
-    ),
+    ..self,
+    true_words: if kind is :boolean { @true_words } else { none },
+    false_words: if kind is :boolean { @false_words } else { none },
+  }
+}
+
+// Takes the settings that are left out from `shared`.
+fn Style.over(take self, shared: Style) -> Style {
+  Style {
+    trim: @trim else shared.trim,
+    null_words: @null_words else shared.null_words,
+    true_words: @true_words else shared.true_words,
+    false_words: @false_words else shared.false_words,
+  }
+}
+
+// Puts each setting in one form, so that styles with the same meaning are equal.
+fn Style.canonical(self) -> Style {
+  Style {
+    trim: unless_default(@trim, false),
+    null_words: unless_default(@null_words.map(words => as_set(words)), []),
+    true_words: unless_default(@true_words.map(as_boolean_set), default_true_words),
+    false_words: unless_default(@false_words.map(as_boolean_set), default_false_words),
   }
 }
 
@@ -30,3 +73,14 @@ fn as_set(take words: List<Word>) -> List<Word> {
   words.dedup()
   words
 }
+
+fn as_boolean_set(words: BooleanWords) -> BooleanWords {
+  as_set(words.map(word => word.lower_ascii()))
+}
+
+fn Style.shares_a_word(self) -> Bool {
+  false_words = Set.of(@false_words else default_false_words)
+  (@true_words else default_true_words).any(word => false_words.has(word))
+}
+
+pub fn Style.has_boolean_words(self) -> Bool { @true_words is not none or @false_words is not none }

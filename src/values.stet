@@ -2,7 +2,7 @@
 import json
 import time
 import ./rules { Column }
-import ./styles { Style }
+import ./styles { Style, Word }
 
 pub type Problem = missing | wrong_type
 
@@ -13,7 +13,16 @@ const blanks = ascii_set(" \t")
 // Adds the value of a cell that's written in its column's style to `out`. If the cell has a
 // problem, it adds nothing and returns that.
 pub fn add_cell(edit out: Text, column: Column, cell: Str, is_quoted: Bool) -> Problem? {
-  add_value(edit out, column, contents(column.style.value, cell, is_quoted))
+  style = column.style.value
+  value = contents(style, cell, is_quoted)
+  if value.is_empty() { return add_value(edit out, column, value) }
+
+  standard = match column.kind {
+    :boolean if style.has_boolean_words() => standard_boolean(style, value)
+    else => return add_value(edit out, column, value)
+  }
+
+  add_value(edit out, column, standard else return :wrong_type)
 }
 
 // Returns the cell as `trim` leaves it, or nothing if it's a word for null.
@@ -21,6 +30,16 @@ fn contents(style: Style, cell: Str, is_quoted: Bool) -> Str {
   trimmed = if style.trim == true { cell.trim_chars(blanks) } else { cell }
   is_null = style.null_words is some(words) and not is_quoted and words.any(word => word == trimmed)
   if is_null { "" } else { trimmed }
+}
+
+fn standard_boolean(style: Style, cell: Str) -> Text? {
+  if is_among(style.true_words else styles.default_true_words, cell) { return "true" }
+  if is_among(style.false_words else styles.default_false_words, cell) { return "false" }
+  none
+}
+
+fn is_among(words: [Word], cell: Str) -> Bool {
+  words.any(word => cell.bytes.equals_no_case_ascii(word))
 }
 
 // Whether `value` is JSON that the column may have for this cell.

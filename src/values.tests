@@ -126,3 +126,15 @@ test "a null word has to be exact and unquoted" {
   expect styled(:text, style, " NULL") == `" NULL"`
   expect styled(:text, Style { ..style, trim: true }, " NULL") == "null"
 }
+
+test "a column's words are the only booleans, in any ASCII case" {
+  style = Style { true_words: ["t", "sí"], false_words: ["f", "true"] }
+  expect styled(:boolean, style, each("t", "T", "Sí")) == "true"
+  expect styled(:boolean, style, each("F", "true")) == "false"
+  expect styled(:boolean, style, each("1", "0", "false", "SÍ", " t", "tt")) is none
+}
+
+test "one list of words leaves the other's default" {
+  expect styled(:boolean, Style { true_words: ["y"] }, each("0", "FALSE")) == "false"
+  expect styled(:boolean, Style { false_words: ["n"] }, each("1", "TRUE")) == "true"
+}
