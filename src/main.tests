@@ -880,3 +880,36 @@ test "a bad boolean's reason changes only if the words mean something else" with
     expect_output([`{"paid":true}`], ["2,3,\"paid: expected {reason}\",\"x\""])
   })
 }
+
+test "a grouped integer keeps its range, and a column's own settings win" with scenarios {
+  rows =
+    " -9.223.372.036.854.775.808 , a \n9.223.372.036.854.775.808,b\n1234.567,b\n1.2345,b\n1,a\n"
+  with_input("id,code\n{rows}", () => {
+    set_rules(`"trim": true, "thousands": ".", "null_words": ["NULL"]`, [
+      `{"name": "id", "type": "integer"}`,
+      `{"name": "code", "type": "text", "trim": false, "null_words": ["a"]}`,
+    ])
+    expect run_command(convert) == ended(0, "finished: 5 rows, 1 record, 4 rejects")
+    expect_output(
+      [`{"id":-9223372036854775808,"code":" a "}`],
+      [
+        `2,3,"id: expected a 64-bit integer","9.223.372.036.854.775.808,b"`,
+        `3,4,"id: expected a 64-bit integer","1234.567,b"`,
+        `4,5,"id: expected a 64-bit integer","1.2345,b"`,
+        `5,6,"code: is empty","1,a"`,
+      ],
+    )
+  })
+}
+
+test "settings that clash in a column start no job" with scenarios {
+  with_input("id,amount\n1,1.234\n", () => {
+    set_rules(`"thousands": "."`, [
+      `{"name": "id", "type": "integer"}`,
+      `{"name": "amount", "type": "decimal"}`,
+    ])
+    reason = `column "amount" has the same mark for thousands and decimal_mark`
+    expect run_command(convert) == ended(2, "the rules are invalid: {reason}")
+    expect read_file("job/checkpoint.json") is none
+  })
+}

@@ -52,11 +52,13 @@ fn object(members: [Text]) -> Text {
 }
 
 // Each setting with another value than its default, with its default, and the types that it fits.
-table Example | changed: Str | unchanged: Str          | kinds: Str {
-  trim        | `true`       | `false`                 | "any"
-  null_words  | `["x"]`      | `[]`                    | "any"
-  true_words  | `["y"]`      | `["TRUE", "1", "true"]` | "boolean"
-  false_words | `["n"]`      | `["False", "0"]`        | "boolean"
+table Example  | changed: Str | unchanged: Str          | kinds: Str {
+  trim         | `true`       | `false`                 | "any"
+  null_words   | `["x"]`      | `[]`                    | "any"
+  true_words   | `["y"]`      | `["TRUE", "1", "true"]` | "boolean"
+  false_words  | `["n"]`      | `["False", "0"]`        | "boolean"
+  thousands    | `" "`        | `""`                    | "integer decimal float"
+  decimal_mark | `","`        | `"."`                   | "decimal float"
 }
 
 test "a shared setting covers a column that it fits, unless the column has its own" {
@@ -98,6 +100,8 @@ test "a setting with a wrong value is refused, wherever it is" {
     (ColumnType.text, "null_words", `null|"x"|[""]|["x", ""]|[1]|[null]`),
     (ColumnType.boolean, "true_words", `null|"x"|[]|["x", ""]|[true]`),
     (ColumnType.boolean, "false_words", `null|"x"|[]|["x", ""]|[0]`),
+    (ColumnType.integer, "thousands", `null|"_"|",,"|"\u00a0"|"\t"|0`),
+    (ColumnType.float, "decimal_mark", `null|""|"'"|" "|",,"`),
   )
   for value in values.split('|') {
     setting = "\"{name}\": {value}"
@@ -122,4 +126,11 @@ test "a column's words for true and false can't overlap, wherever they come from
   expect parse(with_settings(:boolean, own, shared)) fails BadColumn { mistake: :shared_word, .. }
   expect problem(with_settings(:text, shared: shared)) == "none"
   expect problem(with_settings(:boolean, `"false_words": ["n"]`, shared)) == "none"
+}
+
+test "a column's two marks have to differ, but an integer has only one" {
+  (own, shared) = each(("", `"thousands": "."`), (`"thousands": ","`, `"decimal_mark": ","`))
+  kind = each(ColumnType.decimal, ColumnType.float)
+  expect parse(with_settings(kind, own, shared)) fails BadColumn { mistake: :same_mark, .. }
+  expect problem(with_settings(:integer, own, shared)) == "none"
 }

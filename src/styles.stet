@@ -5,6 +5,12 @@ import ./rules { ColumnType }
 pub type Word = Text where not it.is_empty(), "can't be empty"
 pub type BooleanWords = List<Word> where not it.is_empty(), "needs at least one word"
 
+pub type ThousandsMark = Text
+  where it is "" | "," | "." | "'" | " ",
+    "has to be a comma, a point, an apostrophe, a space or empty"
+
+pub type DecimalMark = Text where it is "." | ",", "has to be a point or a comma"
+
 // In a rules file, none is a setting that's left out. Once a style is resolved, it's the default.
 // None isn't saved, so the checkpoints from before there were styles keep their checksums.
 pub data Style {
@@ -12,6 +18,8 @@ pub data Style {
   null_words: List<Word>? = none,
   true_words: BooleanWords? = none,
   false_words: BooleanWords? = none,
+  thousands: ThousandsMark? = none,
+  decimal_mark: DecimalMark? = none,
 }
 
 pub Style is Json { null_is_none = false }
@@ -24,6 +32,7 @@ pub const default_false_words: BooleanWords = ["0", "false"]
 pub table Mistake | message: Str {
   misfit          | "has a setting that doesn't fit its type"
   shared_word     | "has the same word in true_words and false_words"
+  same_mark       | "has the same mark for thousands and decimal_mark"
 }
 
 // Returns the style that results from a column's own settings and the shared ones.
@@ -32,6 +41,10 @@ pub fn resolve(kind: ColumnType, take own: Style, shared: Style) -> Style {
 
   style = own.over(shared.fitted_to(kind)).canonical()
   if style.shares_a_word() { fail Mistake.shared_word }
+  if kind is not :integer and style.thousands_byte() == style.decimal_byte() {
+    fail Mistake.same_mark
+  }
+
   style
 }
 
@@ -41,6 +54,8 @@ fn Style.fitted_to(self, kind: ColumnType) -> Style {
     ..self,
     true_words: if kind is :boolean { @true_words } else { none },
     false_words: if kind is :boolean { @false_words } else { none },
+    thousands: if kind is :integer | :decimal | :float { @thousands } else { none },
+    decimal_mark: if kind is :decimal | :float { @decimal_mark } else { none },
   }
 }
 
@@ -51,6 +66,8 @@ fn Style.over(take self, shared: Style) -> Style {
     null_words: @null_words else shared.null_words,
     true_words: @true_words else shared.true_words,
     false_words: @false_words else shared.false_words,
+    thousands: @thousands else shared.thousands,
+    decimal_mark: @decimal_mark else shared.decimal_mark,
   }
 }
 
@@ -61,6 +78,8 @@ fn Style.canonical(self) -> Style {
     null_words: unless_default(@null_words.map(words => as_set(words)), []),
     true_words: unless_default(@true_words.map(as_boolean_set), default_true_words),
     false_words: unless_default(@false_words.map(as_boolean_set), default_false_words),
+    thousands: unless_default(@thousands, ""),
+    decimal_mark: unless_default(@decimal_mark, "."),
   }
 }
 
@@ -84,3 +103,9 @@ fn Style.shares_a_word(self) -> Bool {
 }
 
 pub fn Style.has_boolean_words(self) -> Bool { @true_words is not none or @false_words is not none }
+pub fn Style.has_marks(self) -> Bool { @thousands is not none or @decimal_mark is not none }
+pub fn Style.thousands_byte(self) -> u8? { (try @thousands).get(0) }
+
+pub fn Style.decimal_byte(self) -> u8 {
+  if @decimal_mark is some(mark) { mark[0] } else { '.' }
+}

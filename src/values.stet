@@ -1,6 +1,7 @@
 // Checks a cell against its column's type, and writes it as a JSON value.
 import json
 import time
+import ./numbers
 import ./rules { Column }
 import ./styles { Style, Word }
 
@@ -18,6 +19,9 @@ pub fn add_cell(edit out: Text, column: Column, cell: Str, is_quoted: Bool) -> P
   if value.is_empty() { return add_value(edit out, column, value) }
 
   standard = match column.kind {
+    :integer | :decimal | :float if style.has_marks() => {
+      numbers.standard(value, style.thousands_byte(), style.decimal_byte())
+    }
     :boolean if style.has_boolean_words() => standard_boolean(style, value)
     else => return add_value(edit out, column, value)
   }

@@ -138,3 +138,32 @@ test "one list of words leaves the other's default" {
   expect styled(:boolean, Style { true_words: ["y"] }, each("0", "FALSE")) == "false"
   expect styled(:boolean, Style { false_words: ["n"] }, each("1", "TRUE")) == "true"
 }
+
+test "thousands are in groups of three, after a first that doesn't start with 0" {
+  (kind, mark) =
+    (each(ColumnType.integer, ColumnType.decimal, ColumnType.float), each(",", "'", " "))
+  style = Style { thousands: mark }
+  for cell in ["1,000", "-12,345", "+123,456,789", "1234567", "007", "0"] {
+    expect styled(kind, style, cell.replace(",", mark)) is some(value)
+      and converted(kind, cell.replace(",", "")) == value
+  }
+
+  for cell in ", ,123 -,123 1, 1,23 1,2345 1234,567 0,123 01,234 1,,234 1,23,456 1,234, ,-123".words() {
+    expect styled(kind, style, cell.replace(",", mark)) is none
+  }
+}
+
+test "a decimal comma replaces the point, and only the whole part is grouped" {
+  style = Style { thousands: ".", decimal_mark: "," }
+  expect styled(:decimal, style, "1.234,50") == "1234.50"
+  expect styled(:decimal, style, "-,5") == "-0.5"
+  expect styled(:float, style, each("1.234,5e1", "12.345E0", "1,2345e+4")) == "12345"
+
+  kind = each(ColumnType.decimal, ColumnType.float)
+  for cell in ["12.50", "0.123", "1,234.567", "1.234,567.890", "1,2,3", "1e0.001", "1.23é"] {
+    expect styled(kind, style, cell) is none
+  }
+
+  expect styled(kind, Style { decimal_mark: "," }, "1,5") == "1.5"
+  expect styled(kind, Style { decimal_mark: "," }, each("1.5", "1.000")) is none
+}
