@@ -157,6 +157,9 @@ fn describe(column: Column, problem: values.Problem) -> Text {
   match problem {
     :missing => "{column.name}: is empty"
     :wrong_type if style.has_boolean_words() => "{column.name}: expected a word for true or false"
+    :wrong_type if style.date_format is some(format) => {
+      "{column.name}: expected a {column.kind.name} ({format})"
+    }
     :wrong_type => "{column.name}: expected {column.kind.description}"
   }
 }

@@ -913,3 +913,42 @@ test "settings that clash in a column start no job" with scenarios {
     expect read_file("job/checkpoint.json") is none
   })
 }
+
+test "a German export is read as it's written, and no other form is guessed at" with scenarios {
+  export = """
+    id;amount;due;paid
+    1.000;1.234,50;31.01.2027;WAHR
+    2;12.50;31.01.2027;falsch
+    3;0.123;31.01.2027;falsch
+    4;1,5;2027-01-31;falsch
+    5;1,5;29.02.2027;falsch
+    6;1,5;01.02.2027;true
+    7;-1234,5;01.02.2027;Falsch
+    8;1,5;1.2.2027;wahr
+
+    """
+  with_input(export, () => {
+    marks = `"delimiter": ";", "thousands": ".", "decimal_mark": ",", "date_format": "DD.MM.YYYY"`
+    set_rules(marks + `, "true_words": ["wahr"], "false_words": ["falsch"]`, [
+      `{"name": "id", "type": "integer"}`,
+      `{"name": "amount", "type": "decimal"}`,
+      `{"name": "due", "type": "date"}`,
+      `{"name": "paid", "type": "boolean"}`,
+    ])
+    expect run_command(convert) == ended(0, "finished: 8 rows, 2 records, 6 rejects")
+    expect_output(
+      [
+        `{"id":1000,"amount":1234.50,"due":"2027-01-31","paid":true}`,
+        `{"id":7,"amount":-1234.5,"due":"2027-02-01","paid":false}`,
+      ],
+      [
+        `2,3,"amount: expected a decimal number","2;12.50;31.01.2027;falsch"`,
+        `3,4,"amount: expected a decimal number","3;0.123;31.01.2027;falsch"`,
+        `4,5,"due: expected a date (DD.MM.YYYY)","4;1,5;2027-01-31;falsch"`,
+        `5,6,"due: expected a date (DD.MM.YYYY)","5;1,5;29.02.2027;falsch"`,
+        `6,7,"paid: expected a word for true or false","6;1,5;01.02.2027;true"`,
+        `8,9,"due: expected a date (DD.MM.YYYY)","8;1,5;1.2.2027;wahr"`,
+      ],
+    )
+  })
+}

@@ -59,6 +59,7 @@ table Example  | changed: Str | unchanged: Str          | kinds: Str {
   false_words  | `["n"]`      | `["False", "0"]`        | "boolean"
   thousands    | `" "`        | `""`                    | "integer decimal float"
   decimal_mark | `","`        | `"."`                   | "decimal float"
+  date_format  | `"YYYY-M-D"` | `"YYYY-MM-DD"`          | "date timestamp"
 }
 
 test "a shared setting covers a column that it fits, unless the column has its own" {
@@ -102,6 +103,7 @@ test "a setting with a wrong value is refused, wherever it is" {
     (ColumnType.boolean, "false_words", `null|"x"|[]|["x", ""]|[0]`),
     (ColumnType.integer, "thousands", `null|"_"|",,"|"\u00a0"|"\t"|0`),
     (ColumnType.float, "decimal_mark", `null|""|"'"|" "|",,"`),
+    (ColumnType.date, "date_format", `null|""|"YYYYMD"|"DD.MM.YYYY."|"YYYY-MM-DD HH"|20270131`),
   )
   for value in values.split('|') {
     setting = "\"{name}\": {value}"

@@ -1,5 +1,6 @@
 // The settings that say how an export writes a column's values.
 import json { Json }
+import ./dates { DateFormat }
 import ./rules { ColumnType }
 
 pub type Word = Text where not it.is_empty(), "can't be empty"
@@ -20,6 +21,7 @@ pub data Style {
   false_words: BooleanWords? = none,
   thousands: ThousandsMark? = none,
   decimal_mark: DecimalMark? = none,
+  date_format: DateFormat? = none,
 }
 
 pub Style is Json { null_is_none = false }
@@ -56,6 +58,7 @@ fn Style.fitted_to(self, kind: ColumnType) -> Style {
     false_words: if kind is :boolean { @false_words } else { none },
     thousands: if kind is :integer | :decimal | :float { @thousands } else { none },
     decimal_mark: if kind is :decimal | :float { @decimal_mark } else { none },
+    date_format: if kind is :date | :timestamp { @date_format } else { none },
   }
 }
 
@@ -68,6 +71,7 @@ fn Style.over(take self, shared: Style) -> Style {
     false_words: @false_words else shared.false_words,
     thousands: @thousands else shared.thousands,
     decimal_mark: @decimal_mark else shared.decimal_mark,
+    date_format: @date_format else shared.date_format,
   }
 }
 
@@ -80,6 +84,7 @@ fn Style.canonical(self) -> Style {
     false_words: unless_default(@false_words.map(as_boolean_set), default_false_words),
     thousands: unless_default(@thousands, ""),
     decimal_mark: unless_default(@decimal_mark, "."),
+    date_format: unless_default(@date_format, dates.standard_format),
   }
 }
 

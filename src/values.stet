@@ -1,6 +1,7 @@
 // Checks a cell against its column's type, and writes it as a JSON value.
 import json
 import time
+import ./dates
 import ./numbers
 import ./rules { Column }
 import ./styles { Style, Word }
@@ -23,6 +24,8 @@ pub fn add_cell(edit out: Text, column: Column, cell: Str, is_quoted: Bool) -> P
       numbers.standard(value, style.thousands_byte(), style.decimal_byte())
     }
     :boolean if style.has_boolean_words() => standard_boolean(style, value)
+    :date if style.date_format is some(format) => dates.standard_date(value, format)
+    :timestamp if style.date_format is some(format) => dates.standard_timestamp(value, format)
     else => return add_value(edit out, column, value)
   }
 

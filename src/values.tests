@@ -167,3 +167,12 @@ test "a decimal comma replaces the point, and only the whole part is grouped" {
   expect styled(kind, Style { decimal_mark: "," }, "1,5") == "1.5"
   expect styled(kind, Style { decimal_mark: "," }, each("1.5", "1.000")) is none
 }
+
+test "a timestamp's format covers just its date" {
+  style = Style { date_format: dates.DateFormat.read("YYYYMMDD") }
+  expect styled(:timestamp, style, "20270101{each("T", "t", " ")}00:30:00.25+01")
+    == `"2026-12-31T23:30:00.25Z"`
+
+  cell = each("2027-01-01T00:30:00Z", "20270101T003000Z", "2027010100:30:00Z", "20270101T00:30:00")
+  expect styled(:timestamp, style, cell) is none
+}
