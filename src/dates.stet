@@ -84,9 +84,13 @@ fn Field.split_number(self, text: [u8]) -> (Int, [u8])? {
 pub fn standard_date(cell: Str, format: DateFormat) -> Text? { "{try format.parse(cell)}" }
 
 const time_separators = ascii_set("Tt ")
+const offset_starts = ascii_set("Zz+-")
 
-// Rewrites just the date. Whether the rest is a time is left to the standard form's reader.
-pub fn standard_timestamp(cell: Str, format: DateFormat) -> Text? {
+// Rewrites the date, and adds `assumed_offset` if the time has no offset. Whether the rest is a
+// time is left to the standard form's reader.
+pub fn standard_timestamp(cell: Str, format: DateFormat, assumed_offset: Str) -> Text? {
   date_size = cell.bytes.find_in_or_end(time_separators)
-  "{try format.parse(cell[..date_size])}{cell[date_size..]}"
+  date = try format.parse(cell[..date_size])
+  rest = cell[date_size..]
+  "{date}{rest}{if rest.bytes.find_in(offset_starts) is none { assumed_offset } else { "" }}"
 }

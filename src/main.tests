@@ -885,7 +885,7 @@ test "a grouped integer keeps its range, and a column's own settings win" with s
   rows =
     " -9.223.372.036.854.775.808 , a \n9.223.372.036.854.775.808,b\n1234.567,b\n1.2345,b\n1,a\n"
   with_input("id,code\n{rows}", () => {
-    set_rules(`"trim": true, "thousands": ".", "null_words": ["NULL"]`, [
+    set_rules(`"trim": true, "thousands": ".", "null_words": ["NULL"], "assume_offset": "Z"`, [
       `{"name": "id", "type": "integer"}`,
       `{"name": "code", "type": "text", "trim": false, "null_words": ["a"]}`,
     ])
@@ -950,5 +950,92 @@ test "a German export is read as it's written, and no other form is guessed at" 
         `8,9,"due: expected a date (DD.MM.YYYY)","8;1,5;1.2.2027;wahr"`,
       ],
     )
+  })
+}
+
+test "a setting that doesn't fit its column starts no job" with scenarios {
+  with_input("id,due\n1,2027-01-31\n", () => {
+    due = `{"name": "due", "type": "date", "assume_offset": "Z"}`
+    write_file("rules.json", id_and_note.replace(`{"name": "note", "type": "text"}`, due))
+    reason = `column "due" has a setting that doesn't fit its type`
+    expect run_command(convert) == ended(2, "the rules are invalid: {reason}")
+  })
+}
+
+const american_export = """
+  at,due
+  1/31/2027 22:00:00,20270131
+  31/1/2027 22:00:00,20270131
+  1/31/2027 22:00:00,1/31/2027
+  02/01/2027T10:00:00Z,\\N
+
+  """
+
+fn set_american_rules(date_format: Str = "M/D/YYYY") {
+  due_settings = `"date_format": "YYYYMMDD", "null_words": ["\\N", "00000000"]`
+  set_rules("\"date_format\": \"{date_format}\", \"assume_offset\": \"-05:00\"", [
+    `{"name": "at", "type": "timestamp"}`,
+    `{"name": "due", "type": "date", "optional": true, ` + due_settings + "}",
+  ])
+}
+
+fn reword_american_rules() {
+  set_rules(`"trim": false, "date_format": "YYYYMMDD"`, [
+    `{"name": "at", "type": "timestamp", "date_format": "M/D/YYYY", "assume_offset": "-05:00"}`,
+    `{"name": "due", "type": "date", "optional": true, "null_words": ["00000000", "\\N", "\\N"]}`,
+  ])
+}
+
+fn expect_american_output() {
+  expect_output(
+    [
+      `{"at":"2027-02-01T03:00:00Z","due":"2027-01-31"}`,
+      `{"at":"2027-02-01T10:00:00Z","due":null}`,
+    ],
+    [
+      `2,3,"at: expected a timestamp (M/D/YYYY)","31/1/2027 22:00:00,20270131"`,
+      `3,4,"due: expected a date (YYYYMMDD)","1/31/2027 22:00:00,1/31/2027"`,
+    ],
+  )
+}
+
+test "a job resumes only with settings that mean what its own do" with scenarios {
+  go_on = "{convert} --pause-after 2 --continue-after 3"
+  with_input(american_export, () => {
+    set_american_rules()
+    expect_pause("--pause-after 2", 3)
+
+    set_american_rules("D/M/YYYY")
+    expect_refusal("the column rules changed")
+    expect run_command(go_on).exit_code == 4
+
+    reword_american_rules()
+    expect run_command(go_on) == ended(0, "finished: 4 rows, 2 records, 2 rejects")
+    expect_american_output()
+  })
+}
+
+test "no fault or edit to the rules makes one job read a column in two ways" with scenarios {
+  set_time_limit(120s)
+  command = "{convert} --checkpoint-every 9"
+  column = `{"name": "due", "type": "date"}`
+  readings = [("M/D/YYYY", "2027-01-02"), ("D/M/YYYY", "2027-02-01")]
+  with_input("due\n1/2/2027\n1/2/2027\n", () => {
+    for index, (format, _) in readings {
+      write_file("rules{index}.json", "\{\"date_format\": \"{format}\", \"columns\": [{column}]}")
+    }
+
+    simulate(() => for index in 0..2 { _ = run_command(command.replace(".json", "{index}.json")) })
+
+    var accepted = 0
+    for index, (_, date) in readings {
+      exit_code = run_command(command.replace(".json", "{index}.json")).exit_code
+      if exit_code == 4 { continue }
+      expect exit_code == 0
+        and read_file("job/records.jsonl") == "\{\"due\":\"{date}\"}\n".repeat(2)
+      accepted += 1
+    }
+
+    expect accepted == 1
   })
 }

@@ -52,14 +52,15 @@ fn object(members: [Text]) -> Text {
 }
 
 // Each setting with another value than its default, with its default, and the types that it fits.
-table Example  | changed: Str | unchanged: Str          | kinds: Str {
-  trim         | `true`       | `false`                 | "any"
-  null_words   | `["x"]`      | `[]`                    | "any"
-  true_words   | `["y"]`      | `["TRUE", "1", "true"]` | "boolean"
-  false_words  | `["n"]`      | `["False", "0"]`        | "boolean"
-  thousands    | `" "`        | `""`                    | "integer decimal float"
-  decimal_mark | `","`        | `"."`                   | "decimal float"
-  date_format  | `"YYYY-M-D"` | `"YYYY-MM-DD"`          | "date timestamp"
+table Example   | changed: Str | unchanged: Str          | kinds: Str {
+  trim          | `true`       | `false`                 | "any"
+  null_words    | `["x"]`      | `[]`                    | "any"
+  true_words    | `["y"]`      | `["TRUE", "1", "true"]` | "boolean"
+  false_words   | `["n"]`      | `["False", "0"]`        | "boolean"
+  thousands     | `" "`        | `""`                    | "integer decimal float"
+  decimal_mark  | `","`        | `"."`                   | "decimal float"
+  date_format   | `"YYYY-M-D"` | `"YYYY-MM-DD"`          | "date timestamp"
+  assume_offset | `"-23:59"`   | `""`                    | "timestamp"
 }
 
 test "a shared setting covers a column that it fits, unless the column has its own" {
@@ -91,6 +92,10 @@ test "settings are compared by meaning" {
     (ColumnType.boolean, `"false_words": ["a", "B"]`, `"false_words": ["b", "A", "a"]`, true),
     (ColumnType.boolean, `"true_words": ["é"]`, `"true_words": ["É"]`, false),
     (ColumnType.boolean, `"true_words": ["a"]`, `"false_words": ["a"]`, false),
+    (ColumnType.timestamp, `"assume_offset": "Z"`, `"assume_offset": "+00:00"`, true),
+    (ColumnType.timestamp, `"assume_offset": "Z"`, `"assume_offset": "-00:00"`, true),
+    (ColumnType.timestamp, `"assume_offset": "Z"`, `"assume_offset": ""`, false),
+    (ColumnType.timestamp, `"assume_offset": "+00:01"`, `"assume_offset": "-00:01"`, false),
   )
   expect (parse(with_settings(kind, first)) == parse(with_settings(kind, second))) == is_same
 }
@@ -104,6 +109,8 @@ test "a setting with a wrong value is refused, wherever it is" {
     (ColumnType.integer, "thousands", `null|"_"|",,"|"\u00a0"|"\t"|0`),
     (ColumnType.float, "decimal_mark", `null|""|"'"|" "|",,"`),
     (ColumnType.date, "date_format", `null|""|"YYYYMD"|"DD.MM.YYYY."|"YYYY-MM-DD HH"|20270131`),
+    (ColumnType.timestamp, "assume_offset", `null|0|"z"|"UTC"|"05:30"|"+0530"|"+05"|"+5:30"`),
+    (ColumnType.timestamp, "assume_offset", `"+24:00"|"-30:00"|"+05:60"|"+05:30 "|"+05.30"`),
   )
   for value in values.split('|') {
     setting = "\"{name}\": {value}"

@@ -12,6 +12,14 @@ pub type ThousandsMark = Text
 
 pub type DecimalMark = Text where it is "." | ",", "has to be a point or a comma"
 
+pub type OffsetText = Text
+  where it is "" | "Z" or is_signed_offset(it), "has to be Z, an offset such as +05:30, or empty"
+
+fn is_signed_offset(text: [u8]) -> Bool {
+  text is ['+' | '-', '0'..='1', '0'..='9', ':', '0'..='5', '0'..='9']
+    or text is ['+' | '-', '2', '0'..='3', ':', '0'..='5', '0'..='9']
+}
+
 // In a rules file, none is a setting that's left out. Once a style is resolved, it's the default.
 // None isn't saved, so the checkpoints from before there were styles keep their checksums.
 pub data Style {
@@ -22,6 +30,7 @@ pub data Style {
   thousands: ThousandsMark? = none,
   decimal_mark: DecimalMark? = none,
   date_format: DateFormat? = none,
+  assume_offset: OffsetText? = none,
 }
 
 pub Style is Json { null_is_none = false }
@@ -59,6 +68,7 @@ fn Style.fitted_to(self, kind: ColumnType) -> Style {
     thousands: if kind is :integer | :decimal | :float { @thousands } else { none },
     decimal_mark: if kind is :decimal | :float { @decimal_mark } else { none },
     date_format: if kind is :date | :timestamp { @date_format } else { none },
+    assume_offset: if kind is :timestamp { @assume_offset } else { none },
   }
 }
 
@@ -72,6 +82,7 @@ fn Style.over(take self, shared: Style) -> Style {
     thousands: @thousands else shared.thousands,
     decimal_mark: @decimal_mark else shared.decimal_mark,
     date_format: @date_format else shared.date_format,
+    assume_offset: @assume_offset else shared.assume_offset,
   }
 }
 
@@ -85,6 +96,11 @@ fn Style.canonical(self) -> Style {
     thousands: unless_default(@thousands, ""),
     decimal_mark: unless_default(@decimal_mark, "."),
     date_format: unless_default(@date_format, dates.standard_format),
+    assume_offset: if @assume_offset is some("+00:00" | "-00:00") {
+      "Z"
+    } else {
+      unless_default(@assume_offset, "")
+    },
   }
 }
 

@@ -25,7 +25,10 @@ pub fn add_cell(edit out: Text, column: Column, cell: Str, is_quoted: Bool) -> P
     }
     :boolean if style.has_boolean_words() => standard_boolean(style, value)
     :date if style.date_format is some(format) => dates.standard_date(value, format)
-    :timestamp if style.date_format is some(format) => dates.standard_timestamp(value, format)
+    :timestamp if style.date_format is not none or style.assume_offset is not none => {
+      format = style.date_format else dates.standard_format
+      dates.standard_timestamp(value, format, style.assume_offset else "")
+    }
     else => return add_value(edit out, column, value)
   }
 

@@ -176,3 +176,18 @@ test "a timestamp's format covers just its date" {
   cell = each("2027-01-01T00:30:00Z", "20270101T003000Z", "2027010100:30:00Z", "20270101T00:30:00")
   expect styled(:timestamp, style, cell) is none
 }
+
+test "an assumed offset applies only to a time with none of its own" {
+  style = Style { assume_offset: "+05:30" }
+  expect styled(:timestamp, style, "2027-01-01 00:30:00.25") == `"2026-12-31T19:00:00.25Z"`
+  expect styled(:timestamp, style, "2017-01-01 05:29:60") == `"2017-01-01T00:00:00Z"`
+  for own in ["Z", "z", "+00", "-0000", "+00:00"] {
+    expect styled(:timestamp, style, "2027-01-01 10:00:00{own}") == `"2027-01-01T10:00:00Z"`
+  }
+
+  for rest in ["", "T", " 10:00", " 10:00:00.", " 10:00:00 ", " 10:00:00+", " 10:00:00 UTC"] {
+    expect styled(:timestamp, style, "2027-01-01{rest}") is none
+  }
+
+  expect styled(:timestamp, style, "0000-01-01 00:00:00") is none
+}
