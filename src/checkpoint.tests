@@ -41,3 +41,18 @@ test "no flipped bit or lost byte makes a checkpoint that's believed" {
     expect load_from(concat([with_checksum[..at], with_checksum[at + 1..]])) fails Unreadable { .. }
   }
 }
+
+test "a job from before there were styles has the default settings" {
+  saved = load_from(concat([
+    `{"state":"paused","progress":{"offset":7,"line_feeds":3,"records":1,"rejects":1,"bad_run":1},`,
+    `"records":{"size":9,"tail_checksum":2945513209},`,
+    `"rejects":{"size":61,"tail_checksum":461397317},`,
+    `"input":{"size":10,"modified":"1799245359112733968"},`,
+    `"rules":{"columns":[{"name":"id","type":"integer","optional":false}],`,
+    `"delimiter":",","header":true,"max_lines":1000},"checksum":513949574}`,
+  ])) else panic("it's there")
+
+  source = `{"trim": false, "columns": [{"name": "id", "type": "integer", "thousands": ""}]}`
+  expect saved.find_change(rules.parse(source), saved.input) is none
+  expect saved.find_change(rules.parse(source.replace("false", "true")), saved.input) == :rules
+}
