@@ -6,6 +6,7 @@ import ./progress { Progress }
 import ./rejects
 import ./rows { Scan }
 import ./rules { Column, Rules }
+import ./styles { Style }
 import ./values
 
 // Output that hasn't been written to its files yet.
@@ -30,8 +31,10 @@ pub type Converter {
   pub readonly rules: Rules,
   pub readonly pause_after: Size,
   keys: List<Text>,  // what comes before each column's value in a record
+  has_styles: Bool,  // If not, no cell has to look at its column's settings.
 }
   claim every key in @keys { key.bytes.count_of('\n') == 0 }
+  claim @has_styles or every column in @rules.columns { column.style.value == Style {} }
 
 pub fn Converter.new(rules: Rules, pause_after: Size) -> Converter {
   var keys = List<Text>()
@@ -39,7 +42,8 @@ pub fn Converter.new(rules: Rules, pause_after: Size) -> Converter {
     keys.push("{if index == 0 { "\{" } else { "," }}{json.quote(column.name)}:")
   }
 
-  Converter { rules, pause_after, keys }
+  has_styles = rules.columns.any(column => column.style.value != Style {})
+  Converter { rules, pause_after, keys, has_styles }
 }
 
 // Converts the rows that end within `block`, which starts at `progress.offset`. It stops at the
@@ -139,9 +143,13 @@ fn Converter.add_record(self, text: [u8], edit out: Text) -> Text? {
 
     column = @rules.columns.get(index) else return
     out.add(@keys[index])
-    if values.add_cell(edit out, column, cell, is_quoted) is some(problem) {
-      reasons.push(describe(column, problem))
+    outcome = if @has_styles {
+      values.add_cell(edit out, column, cell, is_quoted)
+    } else {
+      values.add_value(edit out, column, cell)
     }
+
+    if outcome is some(problem) { reasons.push(describe(column, problem)) }
   })
 
   out.add("}\n")

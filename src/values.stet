@@ -77,7 +77,8 @@ spec fn is_value_for(column: Column, cell: Str, value: [u8]) -> Bool {
 }
 
 // Does the same as `add_cell` for a cell in the standard form, that of a column with no settings.
-fn add_value(edit out: Text, column: Column, cell: Str) -> Problem? {
+// This and `parse_decimal` are inline because a call for each cell slows a whole job by about 5%.
+pub inline fn add_value(edit out: Text, column: Column, cell: Str) -> Problem? {
   claim out.bytes.starts_with((old out).bytes)
   claim out.bytes.count_of('\n') == (old out).bytes.count_of('\n')
   claim if result is none {
@@ -120,7 +121,7 @@ fn add_value(edit out: Text, column: Column, cell: Str) -> Problem? {
 type DecimalDigits { is_negative: Bool, whole: Str, fraction: Str? }
 
 // Drops a plus sign and leading zeros, which JSON doesn't allow.
-fn parse_decimal(cell: Str) -> DecimalDigits? {
+inline fn parse_decimal(cell: Str) -> DecimalDigits? {
   unsigned = if cell.get(0) is some('+' | '-') { cell[1..] } else { cell }
   (whole, fraction) = unsigned.cut('.')
   if fraction is some(part) and not is_digits(part) { return none }
