@@ -39,6 +39,23 @@ pub Style is Json { null_is_none = false }
 pub const default_true_words: BooleanWords = ["1", "true"]
 pub const default_false_words: BooleanWords = ["0", "false"]
 
+spec fn is_lowercase(word: [u8]) -> Bool {
+  every byte in word { byte is not 'A'..='Z' }
+}
+
+spec fn matches_any(words: [Word], cell: [u8]) -> Bool {
+  any word in words { cell.equals_no_case_ascii(word) }
+}
+
+// Whether the cell is one of a column's words for this boolean, or a default one if it has none.
+pub spec fn is_word_for(boolean: Bool, words: BooleanWords?, cell: [u8]) -> Bool {
+  match words {
+    some(given) => matches_any(given, cell)
+    none if boolean => cell == "1".bytes or cell.equals_no_case_ascii("true")
+    none => cell == "0".bytes or cell.equals_no_case_ascii("false")
+  }
+}
+
 // What can be wrong with a column's settings, though each has a valid value.
 pub table Mistake | message: Str {
   misfit          | "has a setting that doesn't fit its type"
@@ -46,8 +63,40 @@ pub table Mistake | message: Str {
   same_mark       | "has the same mark for thousands and decimal_mark"
 }
 
+// Whether each setting that fits the type means what the column's own does, or else the shared one.
+spec fn Style.results_from(self, kind: ColumnType, own: Style, shared: Style) -> Bool {
+  null_words = own.null_words else shared.null_words else []
+  true_words = own.true_words else shared.true_words
+  false_words = own.false_words else shared.false_words
+  date_format = own.date_format else shared.date_format else dates.standard_format
+  offset = own.assume_offset else shared.assume_offset else ""
+
+  (@trim else false) == (own.trim else shared.trim else false)
+    and (every word: Word { (@null_words else []).has(word) == null_words.has(word) })
+    and (kind is not :boolean or every cell: List<u8> {
+      is_word_for(true, @true_words, cell) == is_word_for(true, true_words, cell)
+        and is_word_for(false, @false_words, cell) == is_word_for(false, false_words, cell)
+    })
+    and (kind is not :integer | :decimal | :float
+      or (@thousands else "") == (own.thousands else shared.thousands else ""))
+    and (kind is not :decimal | :float
+      or (@decimal_mark else ".") == (own.decimal_mark else shared.decimal_mark else "."))
+    and (kind is not :date | :timestamp or (@date_format else dates.standard_format) == date_format)
+    and (kind is not :timestamp
+      or (@assume_offset else "") == if offset is "+00:00" | "-00:00" { "Z" } else { offset })
+}
+
 // Returns the style that results from a column's own settings and the shared ones.
 pub fn resolve(kind: ColumnType, take own: Style, shared: Style) -> Style {
+  claim if succeeds { result.results_from(kind, old own, shared) }
+
+  // No cell can be read as both true and false.
+  claim every cell: List<u8> {
+    if succeeds and is_word_for(true, result.true_words, cell) {
+      not is_word_for(false, result.false_words, cell)
+    }
+  }
+
   if own.fitted_to(kind) != own { fail Mistake.misfit }
 
   style = own.over(shared.fitted_to(kind)).canonical()
@@ -88,6 +137,14 @@ fn Style.over(take self, shared: Style) -> Style {
 
 // Puts each setting in one form, so that styles with the same meaning are equal.
 fn Style.canonical(self) -> Style {
+  claim every cell: List<u8> {
+    is_word_for(true, result.true_words, cell) == is_word_for(true, @true_words, cell)
+  }
+
+  claim every cell: List<u8> {
+    is_word_for(false, result.false_words, cell) == is_word_for(false, @false_words, cell)
+  }
+
   Style {
     trim: unless_default(@trim, false),
     null_words: unless_default(@null_words.map(words => as_set(words)), []),
@@ -115,10 +172,25 @@ fn as_set(take words: List<Word>) -> List<Word> {
 }
 
 fn as_boolean_set(words: BooleanWords) -> BooleanWords {
+  claim every word in result { is_lowercase(word) }
+  claim every cell: List<u8> { matches_any(result, cell) == matches_any(words, cell) }
+
   as_set(words.map(word => word.lower_ascii()))
 }
 
 fn Style.shares_a_word(self) -> Bool {
+  proved require if @true_words is some(words) {
+    every word in words { is_lowercase(word) }
+  }
+
+  proved require if @false_words is some(words) {
+    every word in words { is_lowercase(word) }
+  }
+
+  claim every cell: List<u8> {
+    if is_word_for(true, @true_words, cell) and is_word_for(false, @false_words, cell) { result }
+  }
+
   false_words = Set.of(@false_words else default_false_words)
   (@true_words else default_true_words).any(word => false_words.has(word))
 }

@@ -3,7 +3,7 @@ import json
 import time
 import ./dates
 import ./numbers
-import ./rules { Column }
+import ./rules { Column, ColumnType }
 import ./styles { Style, Word }
 
 pub type Problem = missing | wrong_type
@@ -12,9 +12,54 @@ const digits = ascii_set("0123456789")
 const zero = ascii_set("0")
 const blanks = ascii_set(" \t")
 
+// Whether `standard` is how this cell would be written for a column with no settings.
+spec fn is_standard_form(column: Column, cell: [u8], is_quoted: Bool, standard: [u8]) -> Bool {
+  style = column.style.value
+  value = if style.trim == true { cell.trim_chars(ascii_set(" \t")) } else { cell }
+  if value.size == 0
+      or (not is_quoted
+        and style.null_words is some(words)
+        and any word in words { word.bytes == value }) {
+    return standard.size == 0
+  }
+
+  standard.size > 0 and is_same_value(column.kind, style, value, standard)
+}
+
+spec fn is_same_value(kind: ColumnType, style: Style, value: [u8], standard: [u8]) -> Bool {
+  match kind {
+    :integer | :decimal | :float
+        if style.thousands is not none or style.decimal_mark is not none => {
+      thousands = if style.thousands is some(mark) { mark.bytes.first() } else { none }
+      numbers.spells(value, thousands, if style.decimal_mark == "," { ',' } else { '.' }, standard)
+    }
+    :boolean if style.true_words is not none or style.false_words is not none => {
+      (standard == "true".bytes and styles.is_word_for(true, style.true_words, value))
+        or (standard == "false".bytes and styles.is_word_for(false, style.false_words, value))
+    }
+    :date if style.date_format is some(format) => dates.is_same_date(value, format, standard)
+    :timestamp if style.date_format is not none or style.assume_offset is not none => {
+      format = style.date_format else dates.standard_format
+      dates.is_same_timestamp(value, format, style.assume_offset else "", standard)
+    }
+    else => standard == value
+  }
+}
+
 // Adds the value of a cell that's written in its column's style to `out`. If the cell has a
 // problem, it adds nothing and returns that.
 pub fn add_cell(edit out: Text, column: Column, cell: Str, is_quoted: Bool) -> Problem? {
+  claim out.bytes.starts_with((old out).bytes)
+  claim out.bytes.count_of('\n') == (old out).bytes.count_of('\n')
+  claim if result is none {
+    any standard: Text {
+      is_standard_form(column, cell, is_quoted, standard)
+        and is_value_for(column, standard, out.bytes[old out.size..])
+    }
+  } else {
+    out == old out
+  }
+
   style = column.style.value
   value = contents(style, cell, is_quoted)
   if value.is_empty() { return add_value(edit out, column, value) }

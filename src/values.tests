@@ -1,5 +1,4 @@
 import format { Flat }
-import ./rules { ColumnType }
 
 // Returns the cell as JSON, or none if it has the wrong type.
 fn converted(kind: ColumnType, cell: Str) -> Text? {
