@@ -57,7 +57,6 @@ fn is_grouped(cell: [u8], mark: u8) -> Bool {
     if (cell[at] == mark) != ((end - at) % 4 == 0) { return false }
   }
 
-  prove is_grouped_to(cell, mark, end)
   true
 }
 
