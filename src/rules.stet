@@ -62,17 +62,19 @@ fn are_usable(columns: [Column]) -> Bool {
 
 // An unknown key is refused, since a misspelled "optional" would reject good rows for hours.
 pub fn parse(source: [u8]) -> Rules {
-  var rules = json.decode_strict<Rules>(source)
-  shared = replace(edit rules.shared_style, Flat(Style {}))
-  for edit column in rules.columns {
-    style = styles.resolve(column.kind, column.style.value, shared.value) catch mistake {
-      fail BadColumn { name: column.name, mistake }
-    }
+  given = json.decode_strict<Rules>(source)
 
-    column.style = Flat(style)
+  // Editing the columns in place would check the whole list's names again for each.
+  columns = given.columns.map(column => column.resolved(given.shared_style.value))
+  Rules { ..given, columns, shared_style: Flat(Style {}) }
+}
+
+fn Column.resolved(self, shared: Style) -> Column {
+  style = styles.resolve(@kind, @style.value, shared) catch mistake {
+    fail BadColumn { name: @name, mistake }
   }
 
-  rules
+  Column { ..self, style: Flat(style) }
 }
 
 pub fn Rules.delimiter_byte(self) -> Delimiter { Delimiter(@delimiter[0]) }

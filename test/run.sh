@@ -62,3 +62,11 @@ if (ulimit -c 0; ulimit -f 307200; "$PROGRAM" in.csv --rules rules.json --job jo
 fi
 grep -q '"offset": 134217728,' job/checkpoint.json
 expect 0 '1,562,500 rows, 1,562,500 records' in.csv
+
+# Rules with 50,000 columns are read in well under a second. In quadratic time, it takes minutes.
+rm -r job
+columns=$(seq -s , -f '{"name": "c%g", "type": "integer"}' 50000)
+echo "{\"header\": false, \"trim\": true, \"columns\": [$columns]}" > rules.json
+seq -s ', ' 50000 > in.csv
+timeout 30 "$PROGRAM" in.csv --rules rules.json --job job
+expect 0 '1 row, 1 record' in.csv
