@@ -1,13 +1,18 @@
 # Notes
 
 ## Open questions about the spec
-None.
+- With `source_field`, which name should the records have if the input is renamed between runs? The
+  ticket asks for the name that the command gives, but that would break rule 2, and give one export two
+  names. For now the job resumes, and keeps the name that it was begun with. It could be refused instead.
+- What should `source_field` hold if the input's name isn't UTF-8? A text cell like that is rejected, but
+  that would break rule 15. For now each invalid sequence is written as U+FFFD, so two names that differ
+  only in those bytes look the same.
 
 ## Rules that must always hold
 1. Every input row appears exactly once, among the records or the rejects.
 2. An interrupted conversion ends with the same bytes as an uninterrupted one.
-3. Resuming is refused if the rules, including `max_lines` and any column's resulting settings, or the
-   input's size or modification time, changed.
+3. Resuming is refused if the rules, including `max_lines`, `source_field` and any column's resulting
+   settings, or the input's size or modification time, changed.
 4. A checkpoint never counts output that isn't safely on the disk.
 5. No record holds a value that breaks its column's type.
 6. A run of bad rows pauses the job, and it stays paused until someone says to go on.
@@ -20,6 +25,9 @@ None.
 12. A value in its column's declared form gives the same bytes in the record as it does in the standard
     form, which is that of a column with no settings. A cell in any other form is rejected.
 13. One job never reads a column in two ways, however often it's killed or its rules file is edited.
+14. With `source_field`, every record has that field exactly once, and is otherwise just what it would be
+    without it. All of a job's records have the same name there.
+15. `source_field` never changes the rejects, or where a job pauses.
 
 ## Other rules
 - Rows are numbered from 1 without the header. Lines are numbered from 1 with it.
@@ -39,6 +47,7 @@ None.
 - `assume_offset` is spelled only as `Z`, `+HH:MM` or `-HH:MM`, so `z`, `+0530` and `+05` are invalid
   there. `-00:00` means `Z`. A date with no time is still not a timestamp.
 - `assume_offset`, `thousands` and `decimal_mark` don't change the wording of a reason.
+- A `source_field` of `null` is invalid. One of only spaces is a name like any other, even with `trim`.
 - A timestamp loses any places after the ninth, and a leap second becomes the next second.
 - A byte-order mark at the start is skipped, and the last row needs no line ending.
 - A row is rejected if it has a quote in an unquoted cell, text after a closing quote, a lone carriage
