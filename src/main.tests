@@ -255,6 +255,7 @@ test "resuming is refused if any rule changed" with scenarios {
     ("]", `], "delimiter": ";"`),
     ("]", `], "header": false`),
     ("]", `], "trim": true`),
+    ("]", `], "source_field": "source"`),
     (`"text"`, `"text", "null_words": ["last"]`),
   )
   with_input(sample, () => {
@@ -1037,5 +1038,25 @@ test "no fault or edit to the rules makes one job read a column in two ways" wit
     }
 
     expect accepted == 1
+  })
+}
+
+const id_column = `{"name": "id", "type": "integer"}`
+const optional_note = `{"name": "note", "type": "text", "optional": true}`
+
+test "a source_field that's a column's name starts no job" with scenarios {
+  with_input("id,note\n1,a\n", () => {
+    set_rules(`"source_field": "note"`, [id_column, optional_note])
+    expect run_command(convert)
+      == ended(2, "the rules are invalid: source_field can't be a column's name")
+    expect read_file("job/checkpoint.json") is none
+  })
+}
+
+test "the header doesn't name the source_field" with scenarios {
+  with_input("id,source\n1,a\n", () => {
+    set_rules(`"source_field": "source"`, [id_column])
+    expect run_command(convert)
+      == ended(2, "the input's header has 2 columns, where the rules have 1")
   })
 }

@@ -43,9 +43,12 @@ pub data Rules {
   // job's own rules have none only if it was begun before there were limits.
   max_lines: u64? = none,
 
+  // A field that ends each record, and holds the input's file name.
+  source_field: ColumnName? = none,
+
   // The settings beside `columns`. `parse` moves them onto the columns, so a job has none here.
   shared_style: Flat<Style> = Flat(Style {}),
-}
+} where columns.all(column => source_field != column.name), "source_field can't be a column's name"
 
 pub Rules is Json {
   has_header as "header"

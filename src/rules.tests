@@ -143,3 +143,21 @@ test "a column's two marks have to differ, but an integer has only one" {
   expect parse(with_settings(kind, own, shared)) fails BadColumn { mistake: :same_mark, .. }
   expect problem(with_settings(:integer, own, shared)) == "none"
 }
+
+fn with_source_field(value: Str) -> Text {
+  with_settings(:text, shared: "\"trim\": true, \"source_field\": {value}")
+}
+
+test "source_field may be any name that isn't exactly a column's" {
+  name = each("source", "A", "a ", " ", "\"\n")
+  expect parse(with_source_field(json.quote(name))).source_field == name
+}
+
+test "source_field may be nothing else, and can't go on a column" {
+  for value in [`""`, `"a"`, `"\u0061"`, "null", "1", "true", `["source"]`] {
+    expect problem(with_source_field(value)).contains("source_field")
+  }
+
+  expect problem(with_settings(:text, `"source_field": "source"`))
+    == `"columns[0]": line 1: the name at column 44 isn't allowed here`
+}
