@@ -18,8 +18,14 @@ pub data Checkpoint {
   rejects: Mark,
   input: Stamp,
   rules: Rules,
+
+  // What the source_field holds: the input's name when the job began, since it may be renamed.
+  source_name: Text? = none,
   checksum: u32? = none,  // of the other fields. `save` fills it in, and the first release had none
-} where progress.offset <= input.size, "its position is past the end of the input"
+}
+  where progress.offset <= input.size, "its position is past the end of the input",
+    (source_name is none) == (rules.source_field is none),
+    "it has only one of source_field and source_name"
 
 Checkpoint is Json { is_saved = true }
 

@@ -1,5 +1,5 @@
 // Turns rows into records and rejects. It uses no files: what it writes for a row depends only on
-// the rules, the row and the progress before it, which is why a resumed job writes the same bytes.
+// the row and on what a checkpoint holds, which is why a resumed job writes the same bytes.
 import json
 import ./ledger { Entry, Fate, are_from, is_chain, position_of, records_of, rejects_of }
 import ./progress { Progress }
@@ -29,21 +29,28 @@ pub spec fn Batch.covers(self, from: Progress, to: Progress) -> Bool {
 
 pub type Converter {
   pub readonly rules: Rules,
+  pub readonly source_name: Text?,
   pub readonly pause_after: Size,
   keys: List<Text>,  // what comes before each column's value in a record
+  source: Text?,     // what comes after the last column's value
   has_styles: Bool,  // If not, no cell has to look at its column's settings.
 }
   claim every key in @keys { key.bytes.count_of('\n') == 0 }
   claim @has_styles or every column in @rules.columns { column.style.value == Style {} }
 
-pub fn Converter.new(rules: Rules, pause_after: Size) -> Converter {
+pub fn Converter.new(rules: Rules, source_name: Text?, pause_after: Size) -> Converter {
   var keys = List<Text>()
   for index, column in rules.columns {
     keys.push("{if index == 0 { "\{" } else { "," }}{json.quote(column.name)}:")
   }
 
+  source = rules.source_field.map(field => {
+    name = source_name else panic("a job with a source_field has a name for it")
+    ",{json.quote(field)}:{json.quote(name)}"
+  })
+
   has_styles = rules.columns.any(column => column.style.value != Style {})
-  Converter { rules, pause_after, keys, has_styles }
+  Converter { rules, source_name, pause_after, keys, source, has_styles }
 }
 
 // Converts the rows that end within `block`, which starts at `progress.offset`. It stops at the
@@ -152,6 +159,7 @@ fn Converter.add_record(self, text: [u8], edit out: Text) -> Text? {
     if outcome is some(problem) { reasons.push(describe(column, problem)) }
   })
 
+  if @source is some(source) { out.add(source) }
   out.add("}\n")
   if count != @rules.columns.size {
     return "expected {@rules.columns.size.with_noun("cell", "cells")}, found {count}"

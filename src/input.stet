@@ -10,7 +10,13 @@ pub type BlockSize = Size where it >= 1
 // What tells one version of the input from another.
 pub data Stamp { size: Size, modified: FileTime }
 
-pub type Input { pub readonly file: io.File, pub readonly stamp: Stamp, block_size: BlockSize }
+pub type Input {
+  pub readonly file: io.File,
+  pub readonly name: Text,  // the last part of its path as that was given, even if it's a link's
+  pub readonly stamp: Stamp,
+  block_size: BlockSize,
+}
+
 pub data BadHeader { reason: Text }
 
 // The file goes on past its size, as those in /proc do, or one that's still being written.
@@ -34,7 +40,8 @@ pub fn Input.open(path: Path, block_size: BlockSize) -> Input {
 
   stamp = stamp_of(file)
   if file.read_exact(stamp.size, 1) is not none { fail WrongSize {} }
-  Input { stamp, file, block_size }
+  name = path.name() else panic("only a folder's path can end without a name")
+  Input { file, name: name.bytes.utf8_lossy(), stamp, block_size }
 }
 
 fn stamp_of(file: io.File) -> Stamp {

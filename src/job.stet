@@ -185,7 +185,7 @@ pub fn run(take input: Input, rules: Rules, folder_path: Path, settings: Setting
     folder,
     folder_path,
     input,
-    converter: Converter(saved.rules, settings.pause_after),
+    converter: Converter(saved.rules, saved.source_name, settings.pause_after),
     records,
     rejects,
     progress: saved.progress,
@@ -210,6 +210,7 @@ fn begin(folder: io.Folder, input: Input, rules: Rules) -> Checkpoint {
     rejects: output.empty,
     input: input.stamp,
     rules: rules.for_new_job(),
+    source_name: if rules.source_field is none { none } else { input.name },
   }
 
   first.save(folder)
@@ -304,6 +305,7 @@ fn Job.save_checkpoint(self, state: State) -> Checkpoint {
     rejects: @rejects.sync(@folder),
     input: @input.stamp,
     rules: @converter.rules,
+    source_name: @converter.source_name,
   }
 
   next.save(@folder)

@@ -1060,3 +1060,77 @@ test "the header doesn't name the source_field" with scenarios {
       == ended(2, "the input's header has 2 columns, where the rules have 1")
   })
 }
+
+test "each record ends with the input's name, without its folders" with scenarios {
+  path = "exports/jan/orders-01.csv"
+  with_input("", () => {
+    write_file(path, "id,note\n1,\"two\nlines\"\n2,x,orders-01.csv\n3,\n")
+    set_rules(`"source_field": "source"`, [id_column, optional_note])
+    expect run_command("{convert.replace("in.csv", path)} --checkpoint-every {each("1", "1K")}")
+      == ended(0, "finished: 3 rows, 2 records, 1 reject")
+    expect_output(
+      [
+        `{"id":1,"note":"two\nlines","source":"orders-01.csv"}`,
+        `{"id":3,"note":null,"source":"orders-01.csv"}`,
+      ],
+      [`2,4,"expected 2 cells, found 3","2,x,orders-01.csv"`],
+    )
+  })
+}
+
+test "the input's name is never a null word" with scenarios {
+  with_input("", () => {
+    write_file("NULL", "note\n NULL \n")
+    set_rules(`"source_field": "source", "trim": true, "null_words": ["NULL"]`, [optional_note])
+    expect run_command(convert.replace("in.csv", "NULL"))
+      == ended(0, "finished: 1 row, 1 record, 0 rejects")
+    expect read_file("job/records.jsonl") == `{"note":null,"source":"NULL"}` + "\n"
+  })
+}
+
+fn with_paused_source_job(scene: fn()) {
+  with_input("id\n1\nx\ny\n4\n", () => {
+    set_rules(`"source_field": "source"`, [id_column])
+    expect_pause("--pause-after 2", 3)
+    scene()
+  })
+}
+
+fn expect_source_job_finishes(path: Str) {
+  expect run_command("{convert.replace("in.csv", path)} --pause-after 2 --continue-after 3")
+    == ended(0, "finished: 4 rows, 2 records, 2 rejects")
+  expect_output(
+    [`{"id":1,"source":"in.csv"}`, `{"id":4,"source":"in.csv"}`],
+    [`2,3,"id: expected a 64-bit integer","x"`, `3,4,"id: expected a 64-bit integer","y"`],
+  )
+}
+
+test "resuming is refused if the source_field was changed or removed" with scenarios {
+  with_paused_source_job(() => {
+    set_rules(each(`"source_field": "export"`, `"header": true`), [id_column])
+    expect_refusal("the column rules changed")
+    expect run_command("{convert} --pause-after 2 --continue-after 3").exit_code == 4
+
+    write_file("rules.json", "\{\"columns\": [{id_column}], \"source_field\": \"source\"}")
+    expect_source_job_finishes("in.csv")
+  })
+}
+
+test "a job keeps the name that it was begun with, if its input is renamed" with scenarios {
+  with_paused_source_job(() => {
+    main_host().run_function(() => io.rename("in.csv", "renamed.csv"))
+    expect_source_job_finishes("renamed.csv")
+  })
+}
+
+test "a checkpoint whose source_name was edited or removed is refused" with scenarios {
+  (to, reason) = each(
+    (`"source_name": "on.csv",`, "its checksum doesn't match"),
+    ("", "it has only one of source_field and source_name"),
+  )
+  with_paused_source_job(() => {
+    saved = read_file("job/checkpoint.json") else panic("the job has run")
+    write_file("job/checkpoint.json", saved.replace(`"source_name": "in.csv",`, to))
+    expect_refusal("checkpoint.json is damaged: {reason}")
+  })
+}

@@ -70,3 +70,32 @@ echo "{\"header\": false, \"trim\": true, \"columns\": [$columns]}" > rules.json
 seq -s ', ' 50000 > in.csv
 timeout 30 "$PROGRAM" in.csv --rules rules.json --job job
 expect 0 '1 row, 1 record' in.csv
+
+# Converts one row, and checks the JSON that names its input.
+expect_source() {
+  rm -r job
+  expect 0 '1 row, 1 record, 0 rejects' "$1"
+  printf '{"id":1,"ID":%s}\n' "$2" | cmp - job/records.jsonl
+}
+
+expect_name() {
+  echo 1 > "$1"
+  expect_source "$1" "$2"
+}
+
+column='{"name": "id", "type": "integer"}'
+echo "{\"source_field\": \"ID\", \"header\": false, \"trim\": true, \"columns\": [$column]}" > rules.json
+expect_name 'Zoë "Q1".csv' '"Zoë \"Q1\".csv"'
+expect_name ' a\b ' '" a\\b "'
+expect_name "$(printf 'a\nb\001')" '"a\nb\u0001"'
+
+# A byte that isn't UTF-8 becomes U+FFFD. A Path escapes that byte as U+10FEFF, which a name may have too.
+expect_name "$(printf 'a\377')" "$(printf '"a\357\277\275"')"
+expect_name "$(printf 'a\364\217\273\277')" "$(printf '"a\364\217\273\277"')"
+
+# The name is a link's own.
+echo 1 > in.csv
+mkdir exports
+ln -s ../in.csv exports/latest.csv
+expect_source "$PWD/exports//./latest.csv" '"latest.csv"'
+expect 1 "isn't a folder" in.csv/.
