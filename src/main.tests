@@ -1134,3 +1134,48 @@ test "a checkpoint whose source_name was edited or removed is refused" with scen
     expect_refusal("checkpoint.json is damaged: {reason}")
   })
 }
+
+test "a source_field adds itself to each record, and changes no reject or pause" (
+  rows: List<Row>,
+  field: rules.ColumnName,
+  is_trimmed: Bool,
+  pause_after: Few,
+  block_size: u8,
+) with scenarios {
+  with_input("id,note\n" + rows.map(row => row.text).join("\n"), () => {
+    plain_rules = id_and_note.replace("]", "], \"trim\": {is_trimmed}")
+    write_file("rules.json", plain_rules)
+    write_file("named.json", plain_rules.replace("]", "], \"source_field\": {json.quote(field)}"))
+    loop {
+      pauses = "--pause-after {pause_after} --continue-after {saved_rows()}"
+      options = "--checkpoint-every {Int(block_size) + 1} {pauses}"
+      named = run_command("in.csv --rules named.json --job named {options}")
+      if field is "id" | "note" {
+        expect named.exit_code == 2
+        return
+      }
+
+      expect named == run_command("{convert} {options}")
+      expect read_file("named/rejects.csv") == read_file("job/rejects.csv")
+      plain = read_file("job/records.jsonl") else panic("the job has run")
+      expect read_file("named/records.jsonl")
+        == plain.replace("}\n", ",{json.quote(field)}:\"in.csv\"}\n")
+      if named.exit_code == 0 { return }
+      expect named.exit_code == 3
+    }
+  })
+}
+
+test "no fault or renaming gives one job's records two names" with scenarios {
+  set_time_limit(120s)
+  command = "{convert} --checkpoint-every 2"
+  with_input("id\n1\n1\n", () => {
+    set_rules(`"source_field": "source"`, [id_column])
+    simulate(() => { _ = run_command(command) })
+
+    name = if read_file("job/checkpoint.json") is none { "renamed.csv" } else { "in.csv" }
+    main_host().run_function(() => io.rename("in.csv", "renamed.csv"))
+    expect run_command(command.replace("in.csv", "renamed.csv")).exit_code == 0
+    expect read_file("job/records.jsonl") == "\{\"id\":1,\"source\":\"{name}\"}\n".repeat(2)
+  })
+}
