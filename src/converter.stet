@@ -37,6 +37,17 @@ pub type Converter {
 }
   claim every key in @keys { key.bytes.count_of('\n') == 0 }
   claim @has_styles or every column in @rules.columns { column.style.value == Style {} }
+  claim if @source is some(source) { source.bytes.count_of('\n') == 0 }
+  claim match (@rules.source_field, @source_name, @source) {
+    (some(field), some(name), some(source)) => source.bytes == text_field(field, name)
+    (none, _, none) => true
+    else => false
+  }
+
+// A field of a record, other than its first, that holds text.
+spec fn text_field(name: [u8], value: [u8]) -> [u8] {
+  ",".bytes + json.quoted(name) + ":".bytes + json.quoted(value)
+}
 
 pub fn Converter.new(rules: Rules, source_name: Text?, pause_after: Size) -> Converter {
   var keys = List<Text>()
@@ -140,6 +151,11 @@ fn Converter.add_record(self, text: [u8], edit out: Text) -> Text? {
   claim if result is none {
     out.bytes.count_of('\n') == (old out).bytes.count_of('\n') + 1
       and out.bytes.last() == some('\n')
+  }
+
+  claim if result is none and @rules.source_field is some(field) {
+    @source_name is some(name)
+      and out.bytes[old out.size..].ends_with(text_field(field, name) + "}\n".bytes)
   }
 
   row = text.utf8() else return "not valid UTF-8"

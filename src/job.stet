@@ -67,6 +67,7 @@ spec fn Job.has_resumed_from(self, saved: Checkpoint) -> Bool {
   @start == saved.progress
     and (saved.state is :paused or @progress.bad_run == saved.progress.bad_run)
     and @converter.rules == saved.rules
+    and @converter.source_name == saved.source_name
     and @records.kept() == saved.records.size
     and @rejects.kept() == saved.rejects.size
     and (any io.File.resize(file, size) returned _ {
@@ -151,6 +152,20 @@ pub fn run(take input: Input, rules: Rules, folder_path: Path, settings: Setting
   claim before Job.convert(job, _) {
     if checkpoint.load returned none {
       job.converter.rules == Rules { ..rules, max_lines: rules.max_lines else 1000 }
+    }
+  }
+
+  // A new job's source_field holds the input's name.
+  claim before Job.convert(job, _) {
+    if checkpoint.load returned none and rules.source_field is not none {
+      job.converter.source_name == (old input).name
+    }
+  }
+
+  // No run gives a job another name, whatever its input is called now.
+  claim before Checkpoint.save(next, _) {
+    every checkpoint.load(_) returned loaded {
+      if loaded is some(saved) { next.source_name == saved.source_name }
     }
   }
 
@@ -289,6 +304,7 @@ fn Job.save_checkpoint(self, state: State) -> Checkpoint {
     saved.progress == @progress
       and saved.input == @input.stamp
       and saved.rules == @converter.rules
+      and saved.source_name == @converter.source_name
       and saved.records.size == @records.size
       and saved.rejects.size == @rejects.size
       and (any io.File.sync(file) returned _ { file.name == @records.file.name })
