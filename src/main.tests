@@ -1137,11 +1137,12 @@ test "a checkpoint whose source_name was edited or removed is refused" with scen
 
 test "a source_field adds itself to each record, and changes no reject or pause" (
   rows: List<Row>,
-  field: rules.ColumnName,
+  any_name: rules.ColumnName,
   is_trimmed: Bool,
   pause_after: Few,
   block_size: u8,
 ) with scenarios {
+  field = each(any_name, "note")
   with_input("id,note\n" + rows.map(row => row.text).join("\n"), () => {
     plain_rules = id_and_note.replace("]", "], \"trim\": {is_trimmed}")
     write_file("rules.json", plain_rules)
