@@ -41,3 +41,59 @@ Each still ends with exit code 0, and no warning.
 - An edit to the first record of a long output wasn't seen.
 - A run whose input was replaced by a rename finished the old file. The next run was refused.
 - `assume_offset` gave a July time the winter offset that it was set to.
+
+## 2027-01-07, at 1b39e61
+A second review, which looked where the first didn't. **One bug found,** which loses no data.
+
+### The bug: an input that's reached through a link in the job's folder is refused
+
+    mkdir job
+    ln -s ../example/orders.csv job/orders.csv
+    tmp/main job/orders.csv --rules example/rules.json --job job
+
+**The right answer** is exit code 0, with 2 records and 1 reject. That's what the same link gives with
+`--job other`, and what a copy in its place gives. README.md lets INPUT be a symbolic link, and NOTES.md
+rules out links only for the job's own files. A link is the usual way to keep a huge export beside its job.
+
+**The program** converted nothing, exited with 1, and told the user to edit its source:
+
+    Limits: denied a read of "job/orders.csv", since a symbolic link leads it out of its folder, to "…".
+    To allow it, list the link itself in package.stet, …
+    convert-rows: "job/orders.csv": access is denied
+
+The same happens for:
+- A rules file that's such a link.
+- `data/in.csv --job .`, where `data` is a link to a folder elsewhere.
+- A paused job whose input is moved out of its folder, with a link left behind, though NOTES.md says that
+  the input may be moved. It did resume when given the new path.
+
+A link to a file inside the job's folder works.
+
+### What else was tried
+All of it was on the built program, and none of it showed a bug.
+- Power cuts, by replaying a traced job's system calls, before and after a pause. Writes that weren't
+  synced were lost, cut or garbled, and names that weren't synced were lost, at random. All 768 such
+  folders ended with the same three files as an undisturbed job. No real disk lost power.
+- 1,000 jobs through a pause, with odd text in their column names, words and file names, random ASCII
+  delimiters, and `max_lines` up to 2^64 - 1.
+- 300,000 floats, most at or beside a rounding tie, and 600,000 timestamps around each month's start and end
+  in the years 1 to 9999, against Python.
+- Time and memory with 200,000 columns, 20 MB numbers and timestamps, rows just over a block, CR-only
+  files and 1,000 null words. No run took over about 5 s.
+- Twelve signals, four of them also ignored as under `nohup`, and a 35 s stop. Too few file descriptors,
+  and system calls that an old kernel or another file system lacks.
+- Input and rules from /dev/stdin and /dev/fd, odd spellings of the options and of the job's folder, a
+  job copied by hard links, and stderr sent to one of the outputs.
+
+### For the owner to decide
+These aren't counted as bugs, but each gave a false record with exit code 0. The first review's three
+questions are still open.
+1. **An export that was cut short passes for a whole one.** The last row needs no line ending, so a file
+   cut at `2,12` gave `{"id":2,"amount":12}`. A download that's allocated first ends in zero bytes instead.
+   With 100 MB of those after `2,b`, and a text column last, they became one record of 600 MB, which took
+   700 MB of memory. Should a last row with no line ending get a warning?
+2. **Joined exports make a record of the second header,** if every column is text. `id,note` in the middle
+   of a file gave `{"id":"id","note":"note"}`. Should a row that repeats the header be rejected?
+3. **A quote escaped as `\"` can make a record of a line in its own cell.** The three lines `1,"a 5\" pipe`,
+   `99,inner` and `end"` gave two rejects and `{"id":"99","note":"inner"}`. That isn't RFC 4180, but
+   README.md warns only of a *later* multi-line cell.
