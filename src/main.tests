@@ -1180,3 +1180,29 @@ test "no fault or renaming gives one job's records two names" with scenarios {
     expect read_file("job/records.jsonl") == "\{\"id\":1,\"source\":\"{name}\"}\n".repeat(2)
   })
 }
+
+// Gives `path` these contents, and the modification time that in.csv has now.
+fn write_with_input_time(path: Str, contents: [u8]) {
+  main_host().run_function(() => {
+    stat = io.stat("in.csv") else panic("the test wrote it")
+    file = io.open_to_write("./{path}", durable: false)
+    file.write_at(0, contents)
+    file_details.set_metadata(file, modified: stat.modified)
+  })
+}
+
+const contents_changed =
+  ended(4, "can't resume: the input's contents changed. To start over, use a new job folder")
+
+test "a paused job doesn't go on with another export of the same size and time" with scenarios {
+  with_input("id\n1\nx\n3\n", () => {
+    set_rules(`"header": true`, [id_column])
+    write_with_input_time("tue.csv", "id\n7\n8\n9\n")
+    expect_pause("--pause-after 1", 2)
+    expect run_command("{convert.replace("in.csv", "tue.csv")} --continue-after 2")
+      == contents_changed
+
+    expect run_command("{convert} --continue-after 2").exit_code == 0
+    expect read_file("job/records.jsonl") == "\{\"id\":1}\n\{\"id\":3}\n"
+  })
+}
