@@ -1,6 +1,7 @@
 // These tests run the real main on a simulated machine.
 import file_details
 import json
+import sim
 import server/scenarios {
   CommandResult, check_concurrent, kill, main_host, power_loss, read_file, read_file_bytes,
   remove_file, run_command, set_disk_fault, start_command, wait, wait_for, write_file,
@@ -1204,5 +1205,75 @@ test "a paused job doesn't go on with another export of the same size and time" 
 
     expect run_command("{convert} --continue-after 2").exit_code == 0
     expect read_file("job/records.jsonl") == "\{\"id\":1}\n\{\"id\":3}\n"
+  })
+}
+
+const end_size = 64 << 10
+
+// Its first row is bad, and its second takes it to this size.
+fn export_of_size(size: Int) -> List<u8> {
+  concat(["id,note\nx,a\n1,", "a".repeat(size - 15), "\n"])
+}
+
+fn with_byte_changed(contents: [u8], at: Int) -> List<u8> {
+  var changed = copy contents
+  changed[at] ^= 1
+  changed
+}
+
+type ExportSize = Int where 16 <= it <= 3 * end_size
+
+test "a job in any state is refused if, and only if, a changed byte is in the first or last 64 KiB" (
+  any_size: ExportSize,
+  any_position: Size,
+) with scenarios {
+  set_time_limit(120s)
+  size = [any_size, end_size + 1, 2 * end_size, 2 * end_size + 1, 3 * end_size][Sim.below(5)]
+  export = export_of_size(size)
+  edges = [0, end_size - 1, end_size, size - end_size - 1, size - end_size, size - 1]
+  with_input(export, () => {
+    state = sim.one_of(checkpoint.State.all)
+    if state is :unfinished {
+      set_disk_fault(:slow(1s))
+      _ = start_command(convert)
+      wait_for(5m, () => read_file("job/checkpoint.json") is not none)
+      kill()
+      set_disk_fault(:ok)
+    } else {
+      result = run_command("{convert} --pause-after {if state is :paused { 1 } else { 0 }}")
+      expect result.exit_code == if state is :paused { 3 } else { 0 }
+    }
+
+    for at in [any_position % size] + edges.filter(edge => 0 <= edge < size) {
+      write_with_input_time("in.csv", with_byte_changed(export, at))
+      before = job_files()
+      result = run_command("{convert} --continue-after 1")
+      if at < end_size or at >= size - end_size {
+        expect result == contents_changed and job_files() == before
+      } else {
+        expect result.exit_code == 0
+      }
+    }
+  })
+}
+
+test "a run doesn't finish if an end of its input changes under it, whatever the time says"
+    with scenarios {
+  export = export_of_size(3 * end_size)
+  at = each(0, end_size - 1, 2 * end_size, export.size - 2)
+  with_input(export, () => {
+    set_disk_fault(:slow(1s))
+    process = start_command(convert)
+    wait_for(5m, () => read_file("job/rejects.csv") is not none)
+    write_with_input_time("in.csv", with_byte_changed(export, at))
+    expect process.wait_for_exit(5m) == 1
+    expect process.stderr().contains("in.csv") and process.stderr().contains("changed")
+
+    set_disk_fault(:ok)
+    expect run_command(convert) == contents_changed
+    write_with_input_time("in.csv", export)
+    expect run_command(convert) == ended(0, "finished: 2 rows, 1 record, 1 reject")
+    expect read_file("job/records.jsonl")
+      == "\{\"id\":1,\"note\":\"{"a".repeat(export.size - 15)}\"}\n"
   })
 }
