@@ -28,6 +28,10 @@
 14. With `source_field`, every record has that field exactly once, and is otherwise just what it would be
     without it. All of a job's records have the same name there.
 15. `source_field` never changes the rejects, or where a job pauses.
+16. A new job never goes on with, or reports as finished, an input whose first or last 64 KiB differ from
+    those that it began with.
+17. A job that an earlier release began still resumes, and ends with the bytes that it would have had. So
+    "a new job" in these rules is one whose checkpoint has an `ends_digest`.
 
 ## Other rules
 - Rows are numbered from 1 without the header. Lines are numbered from 1 with it.
@@ -66,8 +70,10 @@
 - A job can pause at its last row. `--continue-after` does nothing unless the job is already paused
   at that row, and the count of bad rows then starts again from 0.
 - Rules are compared by meaning, so reformatting the file or writing out a default is no change. The
-  input may be moved, if it keeps its size and modification time. Both are checked even when the job
+  input may be moved, if it keeps its size, modification time and ends. Both are checked even when the job
   has finished.
+- A refusal names the first that changed of the rules, the input's size, its time, its contents and the
+  outputs. An end that changes during a run stops it with exit code 1, and the next run is refused.
 - A checkpoint with no checksum is believed, so that an upgrade loses no job. It gets one at its next
   save.
 - Bytes past an output's checkpoint are trimmed when the job goes on. If it has finished, they mean

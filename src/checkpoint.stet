@@ -17,6 +17,9 @@ pub data Checkpoint {
   records: Mark,
   rejects: Mark,
   input: Stamp,
+
+  // The SHA-256 of the input's ends when the job began. A job from an earlier release has none.
+  ends_digest: Text? = none,
   rules: Rules,
 
   // What the source_field holds: the input's name when the job began, since it may be renamed.
@@ -35,11 +38,13 @@ pub table Change | message: Str {
   rules          | "the column rules changed"
   input_size     | "the input's size changed"
   input_time     | "the input's modification time changed"
+  input_contents | "the input's contents changed"
 }
 
 // Whether these rules, as a rules file gives them, and this input are the job's.
-pub spec fn Checkpoint.is_for(self, rules: Rules, input: Stamp) -> Bool {
+pub spec fn Checkpoint.is_for(self, rules: Rules, input: Stamp, ends_digest: Str) -> Bool {
   input == @input
+    and (@ends_digest is none or @ends_digest == ends_digest)
     and Rules { ..rules, max_lines: @rules.max_lines } == @rules
     and match (@rules.max_lines, rules.max_lines) {
       (some(kept), some(given)) => given == kept
@@ -57,12 +62,13 @@ fn Checkpoint.has_rules(self, rules: Rules) -> Bool {
 }
 
 // Returns what stops this job from being resumed with these rules and this input.
-pub fn Checkpoint.find_change(self, rules: Rules, input: Stamp) -> Change? {
-  claim (result is none) == @is_for(rules, input)
+pub fn Checkpoint.find_change(self, rules: Rules, input: Stamp, ends_digest: Str) -> Change? {
+  claim (result is none) == @is_for(rules, input, ends_digest)
 
   if not @has_rules(rules) { return :rules }
   if input.size != @input.size { return :input_size }
   if input.modified != @input.modified { return :input_time }
+  if @ends_digest is some(kept) and kept != ends_digest { return :input_contents }
   none
 }
 

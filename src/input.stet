@@ -1,5 +1,7 @@
 // Reads the input by offset, a block at a time.
+import codec
 import io
+import sha256
 import system { FileTime }
 import ./progress { Progress }
 import ./rows { Delimiter, Scan }
@@ -7,13 +9,17 @@ import ./rules { Rules }
 
 pub type BlockSize = Size where it >= 1
 
-// What tells one version of the input from another.
+// What the file system has to tell one version of the input from another.
 pub data Stamp { size: Size, modified: FileTime }
 
 pub type Input {
   pub readonly file: io.File,
   pub readonly name: Text,  // the last part of its path as that was given, even if it's a link's
   pub readonly stamp: Stamp,
+
+  // Two exports can share a stamp, so these are its first and last bytes as it was opened.
+  pub readonly ends: List<u8>,
+  pub readonly ends_digest: Text,
   block_size: BlockSize,
 }
 
@@ -24,12 +30,23 @@ pub data WrongSize {}
 
 const byte_order_mark = "\u{feff}"
 const max_shown_chars = 80
+const end_size = 64 << 10
+
+// The first 64 KiB and then the last. They overlap in a short input.
+pub spec fn ends_of(contents: [u8]) -> [u8] {
+  contents[..min(contents.size, 65_536)] + contents[max(contents.size - 65_536, 0)..]
+}
 
 // Refuses a pipe or a device, which has no position to come back to.
 pub fn Input.open(path: Path, block_size: BlockSize) -> Input {
   // A job ends at the stamp's size, so the file has been seen to have nothing past that.
   claim every contents: List<u8> {
     if succeeds and io.holds(result.file.name, contents) { contents.size <= result.stamp.size }
+  }
+
+  claim if succeeds { result.ends_digest == digest(result.ends) }
+  claim every contents: List<u8> {
+    if succeeds and result.holds(contents) { result.ends == ends_of(contents) }
   }
 
   file = io.open(path)
@@ -41,8 +58,18 @@ pub fn Input.open(path: Path, block_size: BlockSize) -> Input {
   stamp = stamp_of(file)
   if file.read_exact(stamp.size, 1) is not none { fail WrongSize {} }
   name = path.name() else panic("only a folder's path can end without a name")
-  Input { file, name: name.bytes.utf8_lossy(), stamp, block_size }
+  ends = read_ends(file, stamp.size)
+  Input { file, name: name.bytes.utf8_lossy(), stamp, ends, ends_digest: digest(ends), block_size }
 }
+
+fn read_ends(file: io.File, file_size: Size) -> List<u8> {
+  size = min(end_size, file_size)
+  first = file.read_exact(0, size) else fail file.error(:changed)
+  last = file.read_exact(file_size - size, size) else fail file.error(:changed)
+  first + last
+}
+
+fn digest(bytes: [u8]) -> Text { codec.hex(sha256.sha256(bytes)) }
 
 fn stamp_of(file: io.File) -> Stamp {
   stat = file.stat()
@@ -58,6 +85,14 @@ pub fn Input.check_unchanged(self) {
   }
 
   if stamp_of(@file) != @stamp { fail @file.error(:changed) }
+}
+
+pub fn Input.check_same_ends(self) {
+  claim every contents: List<u8> {
+    if succeeds and @holds(contents) { ends_of(contents) == @ends }
+  }
+
+  if read_ends(@file, @stamp.size) != @ends { fail @file.error(:changed) }
 }
 
 // Whether `contents` has the stamp's size, and agrees with every read of the input so far.

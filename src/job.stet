@@ -5,7 +5,7 @@
 import io
 import ./checkpoint { Checkpoint, State }
 import ./converter { Batch, Converter }
-import ./input { Input, Stamp }
+import ./input { Input }
 import ./ledger { Entry, Fate, are_from, is_chain, position_of, records_of, rejects_of }
 import ./output { Output }
 import ./progress { Progress }
@@ -30,6 +30,7 @@ type Job {
   folder: io.Folder,
   folder_path: Path,
   input: Input,
+  ends_digest: Text?,  // as its checkpoints have it
   converter: Converter,
   records: Output,
   rejects: Output,
@@ -54,10 +55,10 @@ spec fn Job.has_rows_of(self, contents: [u8]) -> Bool {
 }
 
 // Whether the checkpoint has been looked for, and either is missing or has these rules and input.
-spec fn found_no_other_job(rules: Rules, input: Stamp) -> Bool {
+spec fn found_no_other_job(rules: Rules, input: Input) -> Bool {
   checkpoint.load returned _
     and (every checkpoint.load(_) returned loaded {
-      if loaded is some(saved) { saved.is_for(rules, input) }
+      if loaded is some(saved) { saved.is_for(rules, input.stamp, input.ends_digest) }
     })
 }
 
@@ -114,11 +115,11 @@ pub fn run(take input: Input, rules: Rules, folder_path: Path, settings: Setting
   claim before checkpoint.load(_) { io.Folder.lock(shared: false) returned _ }
 
   // Nothing is written if the folder has a checkpoint for other rules or another input.
-  claim before Output.open(_, _, _) { found_no_other_job(rules, (old input).stamp) }
-  claim before Checkpoint.save(_, _) { found_no_other_job(rules, (old input).stamp) }
+  claim before Output.open(_, _, _) { found_no_other_job(rules, old input) }
+  claim before Checkpoint.save(_, _) { found_no_other_job(rules, old input) }
 
   // Nor is such a job reported as finished or paused.
-  claim if succeeds { found_no_other_job(rules, (old input).stamp) }
+  claim if succeeds { found_no_other_job(rules, old input) }
 
   // Nothing is written if the job has finished, or is at a pause that hasn't been named.
   claim before io.File.write_at(_, _, _) { found_work_to_do(settings.continue_after) }
@@ -169,6 +170,17 @@ pub fn run(take input: Input, rules: Rules, folder_path: Path, settings: Setting
     }
   }
 
+  // Each of a job's checkpoints has the ends of the input that it began with, unless it's from an
+  // earlier release.
+  claim before Checkpoint.save(next, _) {
+    every checkpoint.load(_) returned loaded {
+      match loaded {
+        some(saved) => next.ends_digest == saved.ends_digest
+        none => next.ends_digest == (old input).ends_digest
+      }
+    }
+  }
+
   // The end of a pause is saved before any more is converted.
   claim before Job.convert(_, _) {
     if found_pause() {
@@ -181,7 +193,7 @@ pub fn run(take input: Input, rules: Rules, folder_path: Path, settings: Setting
   folder = io.Folder.open_or_create(folder_path)
   _lock = folder.lock(wait: 0s) catch io.Error { reason: :busy, .. } { fail Busy {} }
   saved = checkpoint.load(folder) else begin(folder, input, rules)
-  if saved.find_change(rules, input.stamp) is some(change) { fail change }
+  if saved.find_change(rules, input.stamp, input.ends_digest) is some(change) { fail change }
 
   // The last run may have died before its checkpoint's name was durable.
   folder.sync()
@@ -200,6 +212,7 @@ pub fn run(take input: Input, rules: Rules, folder_path: Path, settings: Setting
     folder,
     folder_path,
     input,
+    ends_digest: saved.ends_digest,
     converter: Converter(saved.rules, saved.source_name, settings.pause_after),
     records,
     rejects,
@@ -224,6 +237,7 @@ fn begin(folder: io.Folder, input: Input, rules: Rules) -> Checkpoint {
     records: output.empty,
     rejects: output.empty,
     input: input.stamp,
+    ends_digest: input.ends_digest,
     rules: rules.for_new_job(),
     source_name: if rules.source_field is none { none } else { input.name },
   }
@@ -301,8 +315,10 @@ fn Job.save_checkpoint(self, state: State) -> Checkpoint {
   // A checkpoint counts all of each output, once that's been synced and the input is seen
   // unchanged.
   claim before Checkpoint.save(saved, _) {
-    saved.progress == @progress
+    saved.state == state
+      and saved.progress == @progress
       and saved.input == @input.stamp
+      and saved.ends_digest == @ends_digest
       and saved.rules == @converter.rules
       and saved.source_name == @converter.source_name
       and saved.records.size == @records.size
@@ -310,9 +326,11 @@ fn Job.save_checkpoint(self, state: State) -> Checkpoint {
       and (any io.File.sync(file) returned _ { file.name == @records.file.name })
       and (any io.File.sync(file) returned _ { file.name == @rejects.file.name })
       and Input.check_unchanged returned _
+      and (@ends_digest is none or Input.check_same_ends returned _)
   }
 
   @input.check_unchanged()
+  if @ends_digest is not none { @input.check_same_ends() }
   @check_not_moved()
   next = Checkpoint {
     state,
@@ -320,6 +338,7 @@ fn Job.save_checkpoint(self, state: State) -> Checkpoint {
     records: @records.sync(@folder),
     rejects: @rejects.sync(@folder),
     input: @input.stamp,
+    ends_digest: @ends_digest,
     rules: @converter.rules,
     source_name: @converter.source_name,
   }

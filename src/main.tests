@@ -303,10 +303,11 @@ test "resuming is refused if the limit changed, but not if the default is writte
   })
 }
 
-// Saves a job's first checkpoint as the releases before max_lines did.
-fn begin_job_from_before_limits() {
+// Saves a job's first checkpoint as earlier releases did. It has a limit only if rules.json sets
+// one.
+fn begin_earlier_job() {
   main_host().run_function(() => {
-    old_rules = rules.parse(id_and_note)
+    old_rules = rules.parse(io.read("rules.json"))
     opened = Input.open("in.csv", 64)
     checkpoint.Checkpoint {
       state: :unfinished,
@@ -323,7 +324,7 @@ test "a job from before there were limits has none, however often it's restarted
   limits: List<Int?> = [none, 0]
   long_row_and_bad_row = "1,\"{"\n".repeat(1000)}\"\nx,a\n"
   with_input("id,note\n" + long_row_and_bad_row.repeat(2), () => {
-    begin_job_from_before_limits()
+    begin_earlier_job()
     for row in [0, 2, 4] {
       set_max_lines(each(limits))
       result = run_command("{convert} --pause-after 1 --continue-after {row}")
@@ -1275,5 +1276,17 @@ test "a run doesn't finish if an end of its input changes under it, whatever the
     expect run_command(convert) == ended(0, "finished: 2 rows, 1 record, 1 reject")
     expect read_file("job/records.jsonl")
       == "\{\"id\":1,\"note\":\"{"a".repeat(export.size - 15)}\"}\n"
+  })
+}
+
+test "an earlier job never compares its input's contents" with scenarios {
+  with_input(two_bad_runs, () => {
+    set_max_lines(1000)
+    begin_earlier_job()
+    expect_pause("--pause-after 2", 3)
+    write_with_input_time("in.csv", two_bad_runs.replace("7,g", "8,h"))
+    expect run_command("{convert} --continue-after 3").exit_code == 0
+    write_with_input_time("in.csv", two_bad_runs)
+    expect run_command(convert) == ended(0, "finished: 7 rows, 3 records, 4 rejects")
   })
 }

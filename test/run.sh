@@ -24,6 +24,11 @@ touch -d '2026-01-01 00:00:00.6' in.csv
 expect 4 'modification time changed' in.csv --continue-after 2
 touch -d '2026-01-01 00:00:00.5' in.csv
 
+# So do other contents, with the same size and time.
+printf '7\n8\n9\n' > other.csv
+touch -r in.csv other.csv
+expect 4 "the input's contents changed" other.csv --continue-after 2
+
 # The lock is an ordinary flock on the folder.
 exec 9< job
 flock 9
@@ -61,6 +66,8 @@ if (ulimit -c 0; ulimit -f 307200; "$PROGRAM" in.csv --rules rules.json --job jo
   exit 1
 fi
 grep -q '"offset": 134217728,' job/checkpoint.json
+digest=$({ head -c 65536 in.csv; tail -c 65536 in.csv; } | sha256sum | cut -d ' ' -f 1)
+grep -q "\"ends_digest\": \"$digest\"" job/checkpoint.json
 expect 0 '1,562,500 rows, 1,562,500 records' in.csv
 
 # Rules with 50,000 columns are read in well under a second. In quadratic time, it takes minutes.
