@@ -1290,3 +1290,21 @@ test "an earlier job never compares its input's contents" with scenarios {
     expect run_command(convert) == ended(0, "finished: 7 rows, 3 records, 4 rejects")
   })
 }
+
+const cut_warning =
+  "convert-rows: warning: the input has no final line ending, so it may have been cut short\n"
+
+fn finished_with_warning(counts: Str) -> CommandResult {
+  CommandResult { stderr: "{cut_warning}convert-rows: finished: {counts}\n" }
+}
+
+test "an export that was cut in its last cell gets a warning, on each run" with scenarios {
+  with_input("id,amount\n1,100.00\n2,12", () => {
+    set_rules(`"header": true`, [id_column, `{"name": "amount", "type": "decimal"}`])
+    for _ in 0..2 {
+      expect run_command(convert) == finished_with_warning("2 rows, 2 records, 0 rejects")
+      expect read_file("job/records.jsonl")
+        == `{"id":1,"amount":100.00}` + "\n" + `{"id":2,"amount":12}` + "\n"
+    }
+  })
+}
