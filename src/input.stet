@@ -95,6 +95,8 @@ pub fn Input.check_same_ends(self) {
   if read_ends(@file, @stamp.size) != @ends { fail @file.error(:changed) }
 }
 
+pub fn Input.ends_mid_line(self) -> Bool { @ends.last() is some(byte) and byte != '\n' }
+
 // Whether `contents` has the stamp's size, and agrees with every read of the input so far.
 pub spec fn Input.holds(self, contents: [u8]) -> Bool {
   contents.size == @stamp.size and io.holds(@file.name, contents)

@@ -65,6 +65,16 @@ fn counts(progress: Progress) -> Text {
   "{rows}, {records}, {progress.rejects.with_noun("reject", "rejects")}"
 }
 
+fn report_finish(progress: Progress, ends_mid_line: Bool) -> u8 {
+  if ends_mid_line {
+    Log.line(
+      "convert-rows: warning: the input has no final line ending, so it may have been cut short"
+    )
+  }
+
+  report(:finished, "finished: {counts(progress)}")
+}
+
 fn report_pause(progress: Progress) -> u8 {
   advice = "See the end of {job.rejects_name}. To go on, add --continue-after {progress.rows()}"
   report(:paused, "paused by a run of bad rows: {counts(progress)}. {advice}")
@@ -100,9 +110,10 @@ fn run(options: Options) -> u8 {
     continue_after: options.continue_after,
   }
 
+  ends_mid_line = input.ends_mid_line()
   last = job.run(input, column_rules, options.job.path(), job_settings)
   match last.state {
-    :finished => report(:finished, "finished: {counts(last.progress)}")
+    :finished => report_finish(last.progress, ends_mid_line)
     :paused => report_pause(last.progress)
     :unfinished => panic("a job returns only when it has paused or finished")
   }

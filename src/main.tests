@@ -32,6 +32,13 @@ fn ended(exit_code: Int, message: Str) -> CommandResult {
   CommandResult { exit_code, stderr: "convert-rows: {message}\n" }
 }
 
+const cut_warning =
+  "convert-rows: warning: the input has no final line ending, so it may have been cut short\n"
+
+fn finished_with_warning(counts: Str) -> CommandResult {
+  CommandResult { stderr: "{cut_warning}convert-rows: finished: {counts}\n" }
+}
+
 fn expect_sample_output() {
   expect read_file("job/records.jsonl") == sample_records
   expect read_file("job/rejects.csv") == sample_rejects
@@ -39,7 +46,7 @@ fn expect_sample_output() {
 
 test "good rows go to one file and bad rows to another" with scenarios {
   with_input(sample, () => {
-    expect run_command(convert) == ended(0, "finished: 4 rows, 2 records, 2 rejects")
+    expect run_command(convert) == finished_with_warning("4 rows, 2 records, 2 rejects")
     expect_sample_output()
   })
 }
@@ -167,7 +174,7 @@ test "a finished job is left as it is" with scenarios {
 test "a restart keeps what the checkpoint counts, and trims the rest" with scenarios {
   with_input(sample, () => {
     leave_interrupted_job()
-    expect run_command(convert) == ended(0, "finished: 4 rows, 2 records, 2 rejects")
+    expect run_command(convert) == finished_with_warning("4 rows, 2 records, 2 rejects")
     expect_sample_output()
   })
 }
@@ -182,7 +189,7 @@ test "kills, power cuts and disk faults don't change the output" with scenarios 
       }
     )
 
-    expect run_command(command) == ended(0, "finished: 4 rows, 2 records, 2 rejects")
+    expect run_command(command) == finished_with_warning("4 rows, 2 records, 2 rejects")
     power_loss()
     expect_sample_output()
   })
@@ -625,7 +632,7 @@ test "a row over the limit gets only that reason, and its line ending isn't coun
   (second, last) = ("x,\"a\nb\nc\",extra", "4,\"a\nb\nc\"")
   with_input("id,note\r\n1,\"a\r\nb\"\r\n{second}\n3,ok\n{last}", () => {
     set_max_lines(2)
-    expect run_command(convert) == ended(0, "finished: 4 rows, 2 records, 2 rejects")
+    expect run_command(convert) == finished_with_warning("4 rows, 2 records, 2 rejects")
     expect read_file("job/records.jsonl")
       == "\{\"id\":1,\"note\":\"a\\r\\nb\"}\n\{\"id\":3,\"note\":\"ok\"}\n"
     expect read_file("job/rejects.csv")
@@ -1289,13 +1296,6 @@ test "an earlier job never compares its input's contents" with scenarios {
     write_with_input_time("in.csv", two_bad_runs)
     expect run_command(convert) == ended(0, "finished: 7 rows, 3 records, 4 rejects")
   })
-}
-
-const cut_warning =
-  "convert-rows: warning: the input has no final line ending, so it may have been cut short\n"
-
-fn finished_with_warning(counts: Str) -> CommandResult {
-  CommandResult { stderr: "{cut_warning}convert-rows: finished: {counts}\n" }
 }
 
 test "an export that was cut in its last cell gets a warning, on each run" with scenarios {

@@ -38,6 +38,14 @@ exec 9<&-
 expect 0 '3 rows, 2 records, 1 reject' in.csv --continue-after 2
 printf '{"id":1}\n{"id":3}\n' | cmp - job/records.jsonl
 
+# The warning about a cut export comes before the last line, and needs nobody to read it.
+rm -r job
+printf '1\n12' > cut.csv
+expect 0 'warning' cut.csv
+printf 'convert-rows: %s\n' 'warning: the input has no final line ending, so it may have been cut short' \
+  'finished: 2 rows, 2 records, 0 rejects' | cmp - err
+"$PROGRAM" cut.csv --rules rules.json --job job 2> /dev/full
+
 # A pipe can't be resumed, and is refused without waiting for a writer.
 mkfifo pipe
 expect 1 'pipe' pipe
