@@ -1340,3 +1340,54 @@ test "it's the last byte of a long export that decides the warning" with scenari
     expect run_command("{convert}2") == finished_with_warning(counts)
   })
 }
+
+const text_id_and_note = id_and_note.replace("integer", "text")
+const repeats_header = "repeats the header"
+
+test "a second header is rejected, even if it's quoted or has a byte-order mark" with scenarios {
+  repeats = "id,note\n2,b\n\u{feff}id,note\r\n\"id\",\"note\"\n"
+  with_input("id,note\n1,a\n{repeats}ID,note\nid, note\nnote,id\n", () => {
+    write_file("rules.json", text_id_and_note)
+    expect run_command(convert) == ended(0, "finished: 8 rows, 5 records, 3 rejects")
+    expect read_file("job/rejects.csv")
+      == "row,line,reason,text\n"
+        + reject_entry(2, 3, repeats_header, "id,note")
+        + reject_entry(4, 5, repeats_header, "\u{feff}id,note")
+        + reject_entry(5, 6, repeats_header, `"id","note"`)
+  })
+}
+
+test "a second header that's bad for another reason keeps that one" with scenarios {
+  (column_rules, header, reason) = each(
+    (id_and_note, "id,note", "id: expected a 64-bit integer"),
+    (text_id_and_note, "id", "expected 2 cells, found 1"),
+    (text_id_and_note, "id,note,", "expected 2 cells, found 3"),
+    (text_id_and_note, "\u{feff}\"id\",note", "a quote in a cell that doesn't start with one"),
+  )
+  with_input("id,note\n1,a\n{header}\n2,b\n", () => {
+    write_file("rules.json", column_rules)
+    expect run_command(convert) == ended(0, "finished: 3 rows, 2 records, 1 reject")
+    expect read_file("job/rejects.csv")
+      == "row,line,reason,text\n" + reject_entry(2, 3, reason, header)
+  })
+}
+
+test "with no header, a row of the columns' names is a record" with scenarios {
+  with_input("id,note\n1,a\nid,note\n", () => {
+    write_file("rules.json", text_id_and_note.replace("]", `], "header": false`))
+    expect run_command(convert) == ended(0, "finished: 3 rows, 3 records, 0 rejects")
+  })
+}
+
+test "second headers count toward a pause" with scenarios {
+  with_input("id,note\n1,a\nid,note\nid,note\n2,b\n", () => {
+    write_file("rules.json", text_id_and_note.replace("]", `], "source_field": "source"`))
+    expect_pause("--pause-after 2", 3)
+    expect run_command("{convert} --pause-after 2 --continue-after 3")
+      == ended(0, "finished: 4 rows, 2 records, 2 rejects")
+    expect_output(
+      [`{"id":"1","note":"a","source":"in.csv"}`, `{"id":"2","note":"b","source":"in.csv"}`],
+      [`2,3,"repeats the header","id,note"`, `3,4,"repeats the header","id,note"`],
+    )
+  })
+}
