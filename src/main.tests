@@ -1391,3 +1391,82 @@ test "second headers count toward a pause" with scenarios {
     )
   })
 }
+
+table NamePart | text: Str {
+  letter       | "a"
+  space        | " "
+  quote        | `"`
+  comma        | ","
+  line_feed    | "\n"
+  mark         | "\u{feff}"
+}
+
+// What a cell has in place of its column's name.
+type Likeness = same | marked | marked_twice | unmarked | padded | capitals | empty
+
+fn Likeness.of(self, name: Str) -> Text {
+  match self {
+    :same => name
+    :marked => "\u{feff}{name}"
+    :marked_twice => "\u{feff}\u{feff}{name}"
+    :unmarked => name.trim_prefix("\u{feff}")
+    :padded => " {name}"
+    :capitals => name.upper_ascii()
+    :empty => ""
+  }
+}
+
+fn written_cell(value: Str, is_quoted: Bool) -> Text {
+  if is_quoted or value.chars.any(char => char is '"' | ',' | '\n') {
+    "\"{value.replace(`"`, `""`)}\""
+  } else {
+    value
+  }
+}
+
+test "just the rows that repeat a new job's header are rejected, whatever its names and settings" (
+  first_name: List<NamePart>,
+  other_names: [List<NamePart>; 2],
+  is_trimmed: Bool,
+  are_names_null: Bool,
+  block_size: u8,
+) with scenarios {
+  var names = List<Text>()
+  for index, parts in [first_name] + other_names[..Sim.below(3)] {
+    names.push("{parts.map(part => part.text).join("")}n{index}")
+  }
+
+  (has_header, is_earlier_job) = each((true, false), (true, true), (false, false))
+  var input = names.map(name => written_cell(name, true)).join(",") + "\n"
+  var rejects = "row,line,reason,text\n", row = 0
+  for changed in 0..names.size {
+    for likeness in Likeness.all {
+      var cells = copy names
+      cells[changed] = likeness.of(names[changed])
+      text = cells.map(cell => written_cell(cell, Sim.below(2) == 0)).join(",")
+      row += 1
+      is_repeat = cells == names or (changed == 0 and likeness is :marked)
+      if is_repeat and has_header and not is_earlier_job {
+        rejects += reject_entry(row, input.count("\n") + 1, repeats_header, text)
+      }
+
+      input += text + sim.one_of(["\n", "\r\n"])
+    }
+  }
+
+  with_input(input, () => {
+    null_words = json.encode(if are_names_null { names } else { [] })
+    columns = names.map(name => optional_note.replace(`"note"`, json.quote(name)))
+    set_rules(
+      "\"header\": {has_header}, \"trim\": {is_trimmed}, \"null_words\": {null_words}",
+      columns.map(column => column[..]),
+    )
+    if is_earlier_job { begin_earlier_job() }
+
+    // Each reject pauses the job, so the later ones are found by a job that has resumed.
+    options = "--checkpoint-every {Int(block_size) + 1} --pause-after 1"
+    while run_command("{convert} {options} --continue-after {saved_rows()}").exit_code == 3 {}
+    expect run_command(convert).exit_code == 0
+    expect read_file("job/rejects.csv") == rejects
+  })
+}
