@@ -32,6 +32,7 @@
     those that it began with.
 17. A job that an earlier release began still resumes, and ends with the bytes that it would have had. So
     "a new job" in these rules is one whose checkpoint has an `ends_digest`.
+18. In a new job with a header, no record comes from a row that repeats it.
 
 ## Other rules
 - Rows are numbered from 1 without the header. Lines are numbered from 1 with it.
@@ -57,6 +58,8 @@
 - A row is rejected if it has a quote in an unquoted cell, text after a closing quote, a lone carriage
   return outside quotes, bytes that aren't UTF-8, or the wrong number of cells. It then gets only
   that reason. Otherwise it gets a reason for each bad cell.
+- A second header that's bad in any of those ways keeps that reason. So one with a byte-order mark before
+  an opening quote is rejected for the quote.
 - A quote opens a cell only at the cell's start, and the cell then runs to the next single quote,
   however far away that is. So a quote that's never closed takes the lines after it into one reject.
 - A reject's text leaves out the row's line ending. rejects.csv always has its header.

@@ -30,6 +30,7 @@ pub spec fn Batch.covers(self, from: Progress, to: Progress) -> Bool {
 pub type Converter {
   pub readonly rules: Rules,
   pub readonly source_name: Text?,
+  pub readonly is_earlier_job: Bool,
   pub readonly pause_after: Size,
   keys: List<Text>,  // what comes before each column's value in a record
   source: Text?,     // what comes after the last column's value
@@ -49,7 +50,12 @@ spec fn text_field(name: [u8], value: [u8]) -> [u8] {
   ",".bytes + json.quoted(name) + ":".bytes + json.quoted(value)
 }
 
-pub fn Converter.new(rules: Rules, source_name: Text?, pause_after: Size) -> Converter {
+pub fn Converter.new(
+  rules: Rules,
+  source_name: Text?,
+  is_earlier_job: Bool,
+  pause_after: Size,
+) -> Converter {
   var keys = List<Text>()
   for index, column in rules.columns {
     keys.push("{if index == 0 { "\{" } else { "," }}{json.quote(column.name)}:")
@@ -61,7 +67,7 @@ pub fn Converter.new(rules: Rules, source_name: Text?, pause_after: Size) -> Con
   })
 
   has_styles = rules.columns.any(column => column.style.value != Style {})
-  Converter { rules, source_name, pause_after, keys, source, has_styles }
+  Converter { rules, source_name, is_earlier_job, pause_after, keys, source, has_styles }
 }
 
 // Converts the rows that end within `block`, which starts at `progress.offset`. It stops at the
@@ -103,7 +109,7 @@ pub fn Converter.add_row(self, row: Scan, text: [u8], edit progress: Progress, e
     batch.rejects.size > old batch.rejects.size and batch.records == old batch.records
   }
 
-  // Its cells are checked unless it has a flaw, and it's a record if, and only if, they're good.
+  // Its cells are checked unless it has a flaw, and it's a record if, and only if, they pass.
   claim (row.flaw is none) == (Converter.add_record(text: text) called)
   claim (progress.records > old progress.records)
     == (Converter.add_record(text: text) returned none)
@@ -159,12 +165,13 @@ fn Converter.add_record(self, text: [u8], edit out: Text) -> Text? {
   }
 
   row = text.utf8() else return "not valid UTF-8"
-  var reasons = List<Text>()
+  var reasons = List<Text>(), repeats_header = @rules.has_header and not @is_earlier_job
   count = rows.each_cell(row, @rules.delimiter_byte(), (index, cell, is_quoted) => {
     invariant out.bytes.starts_with((old out).bytes)
     invariant out.bytes.count_of('\n') == (old out).bytes.count_of('\n')
 
     column = @rules.columns.get(index) else return
+    repeats_header = repeats_header and is_name(cell, column, index)
     out.add(@keys[index])
     outcome = if @has_styles {
       values.add_cell(edit out, column, cell, is_quoted)
@@ -181,7 +188,13 @@ fn Converter.add_record(self, text: [u8], edit out: Text) -> Text? {
     return "expected {@rules.columns.size.with_noun("cell", "cells")}, found {count}"
   }
 
-  if reasons.is_empty() { none } else { reasons.join("; ") }
+  if not reasons.is_empty() { return reasons.join("; ") }
+  if repeats_header { "repeats the header" } else { none }
+}
+
+// An export that was joined onto another may have brought its own byte-order mark.
+fn is_name(cell: Str, column: Column, index: Int) -> Bool {
+  cell == column.name or (index == 0 and cell.trim_prefix(rows.byte_order_mark) == column.name)
 }
 
 fn describe(column: Column, problem: values.Problem) -> Text {

@@ -8,7 +8,7 @@ const people = Rules {
 
 fn convert(block: [u8], pause_after: Size = 0) -> (Progress, Batch) {
   var progress = Progress {}, batch = Batch {}
-  Converter(people, none, pause_after).add_rows(block, edit progress, edit batch)
+  Converter(people, none, false, pause_after).add_rows(block, edit progress, edit batch)
   (progress, batch)
 }
 

@@ -4,7 +4,7 @@ import io
 import sha256
 import system { FileTime }
 import ./progress { Progress }
-import ./rows { Delimiter, Scan }
+import ./rows { Delimiter, Scan, byte_order_mark }
 import ./rules { Rules }
 
 pub type BlockSize = Size where it >= 1
@@ -28,7 +28,6 @@ pub data BadHeader { reason: Text }
 // The file goes on past its size, as those in /proc do, or one that's still being written.
 pub data WrongSize {}
 
-const byte_order_mark = "\u{feff}"
 const max_shown_chars = 80
 const end_size = 64 << 10
 

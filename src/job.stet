@@ -181,6 +181,12 @@ pub fn run(take input: Input, rules: Rules, folder_path: Path, settings: Setting
     }
   }
 
+  // Rows are converted as they were by an earlier release only if that began the job.
+  claim before Job.convert(job, _) {
+    job.converter.is_earlier_job
+      == any checkpoint.load(_) returned some(saved) { saved.ends_digest is none }
+  }
+
   // The end of a pause is saved before any more is converted.
   claim before Job.convert(_, _) {
     if found_pause() {
@@ -213,7 +219,12 @@ pub fn run(take input: Input, rules: Rules, folder_path: Path, settings: Setting
     folder_path,
     input,
     ends_digest: saved.ends_digest,
-    converter: Converter(saved.rules, saved.source_name, settings.pause_after),
+    converter: Converter(
+      saved.rules,
+      saved.source_name,
+      saved.is_earlier_job(),
+      settings.pause_after,
+    ),
     records,
     rejects,
     progress: saved.progress,

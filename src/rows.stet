@@ -24,6 +24,7 @@ pub data Scan {
   carriage_returns: Int = 0,
 }
 
+pub const byte_order_mark = "\u{feff}"
 const special = ascii_set("\"\r\n")
 
 pub fn Scan.has_ended(self) -> Bool { @place is :after_lf | :after_crlf }
