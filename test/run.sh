@@ -114,3 +114,11 @@ mkdir exports
 ln -s ../in.csv exports/latest.csv
 expect_source "$PWD/exports//./latest.csv" '"latest.csv"'
 expect 1 "isn't a folder" in.csv/.
+
+# The input may be a link in the job's folder that leads out of it.
+rm -r job
+cp -r "$(dirname "$0")/../example" .
+cp example/rules.json .
+mkdir job
+ln -s ../example/orders.csv job/orders.csv
+expect 0 '3 rows, 2 records, 1 reject' job/orders.csv
