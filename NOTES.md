@@ -33,6 +33,7 @@
 17. A job that an earlier release began still resumes, and ends with the bytes that it would have had. So
     "a new job" in these rules is one whose checkpoint has an `ends_digest`.
 18. In a new job with a header, no record comes from a row that repeats it.
+19. The program changes nothing outside the job's folder, wherever links lead.
 
 ## Other rules
 - Rows are numbered from 1 without the header. Lines are numbered from 1 with it.
@@ -83,7 +84,9 @@
   that the output was altered, and the run is refused.
 - An output that the checkpoint counts as empty is made again if it's missing, even in a finished job.
 - A job's folder may be moved between runs. Moving it during one stops that run.
-- A new job is refused in a folder that has an output but no checkpoint. The job's files can't be
-  symbolic links, and the input has to be a regular file with nothing past its size, unlike those
-  in /proc. Neither the input nor the rules can be one of the job's outputs, by any name.
+- A new job is refused in a folder that has an output but no checkpoint. The input has to be a
+  regular file with nothing past its size, unlike those in /proc. Neither the input nor the rules can be
+  one of the job's outputs, by any name.
+- The job's folder may itself be reached through a link. It's made if it's missing, and so are any missing
+  folders above it.
 - A signal ends the program at once, like a kill. It loses only the work since the last checkpoint.

@@ -1,6 +1,7 @@
 stet 55 sha384:26ddffcae810c9e652173bd82c143449b901fbec22662ef3d37be99e9c436ea6b13803723d2f2c6d0cbd96cded67af8a
 
 // All that this program may access. It can't change anything outside the job's folder.
+// `may read args` wouldn't follow a link to the input or the rules out of that folder.
 limits src/main.stet
-  may read args
+  may read anything
   may edit $--job
