@@ -1470,3 +1470,32 @@ test "just the rows that repeat a new job's header are rejected, whatever its na
     expect read_file("job/rejects.csv") == rejects
   })
 }
+
+const out_of_years = "until: is outside the years 0000 to 9999 in UTC"
+const not_a_timestamp = "until: expected an RFC 3339 timestamp"
+
+test "a timestamp whose only fault is its year in UTC is rejected for that" with scenarios {
+  export = """
+    until
+    9999-12-31 18:59:59
+    9999-12-31 19:00:00
+    9999-12-31T23:59:59-05:00
+    0000-01-01T00:30:00+01:00
+    9999-12-32 23:59:59
+    9999-12-31T23:59:59Z
+
+    """
+  with_input(export, () => {
+    set_rules(`"assume_offset": "-05:00"`, [`{"name": "until", "type": "timestamp"}`])
+    expect run_command(convert) == ended(0, "finished: 6 rows, 2 records, 4 rejects")
+    expect_output(
+      [`{"until":"9999-12-31T23:59:59Z"}`, `{"until":"9999-12-31T23:59:59Z"}`],
+      [
+        "2,3,\"{out_of_years}\",\"9999-12-31 19:00:00\"",
+        "3,4,\"{out_of_years}\",\"9999-12-31T23:59:59-05:00\"",
+        "4,5,\"{out_of_years}\",\"0000-01-01T00:30:00+01:00\"",
+        "5,6,\"{not_a_timestamp}\",\"9999-12-32 23:59:59\"",
+      ],
+    )
+  })
+}
