@@ -1499,3 +1499,46 @@ test "a timestamp whose only fault is its year in UTC is rejected for that" with
     )
   })
 }
+
+type MinuteOfDay = Int where 0 <= it < 24 * 60
+
+fn as_clock(minutes: Int) -> Text { "{(minutes / 60).zero_pad(2)}:{(minutes % 60).zero_pad(2)}" }
+
+test "a new job blames the year just when that's the only fault, whatever the column's settings" (
+  minute: MinuteOfDay,
+  offset_minutes: MinuteOfDay,
+  is_offset_assumed: Bool,
+  is_trimmed: Bool,
+  is_earlier_job: Bool,
+) with scenarios {
+  (format, wrong_form) = each(
+    ("YYYY-MM-DD", not_a_timestamp),
+    ("DD.MM.YYYY", "until: expected a timestamp (DD.MM.YYYY)"),
+  )
+  (year, month, day, sign, is_outside) = each(
+    ("0000", "01", "01", "+", minute < offset_minutes),
+    ("9999", "12", "31", "-", minute + offset_minutes >= 24 * 60),
+  )
+  date = format.replace("YYYY", year).replace("MM", month).replace("DD", day)
+  offset = sign + as_clock(offset_minutes)
+  ending = "{if is_offset_assumed { "" } else { offset[..] }}{if is_trimmed { " " } else { "" }}"
+  malformed = "{date} {as_clock(minute)}:61{ending}"
+  cell = malformed.replace(":61", ":00")
+  with_input("until\n{malformed}\n{cell}\n", () => {
+    assumed = if is_offset_assumed { offset[..] } else { "" }
+    set_rules(
+      "\"date_format\": \"{format}\", \"assume_offset\": \"{assumed}\", \"trim\": {is_trimmed}",
+      [`{"name": "until", "type": "timestamp"}`],
+    )
+    if is_earlier_job { begin_earlier_job() }
+    expect_pause("--pause-after 1", 1)
+    expect run_command("{convert} --continue-after 1").exit_code == 0
+
+    var rejects = "row,line,reason,text\n" + reject_entry(1, 2, wrong_form, malformed)
+    if is_outside {
+      rejects += reject_entry(2, 3, if is_earlier_job { wrong_form } else { out_of_years }, cell)
+    }
+
+    expect read_file("job/rejects.csv") == rejects
+  })
+}

@@ -121,6 +121,19 @@ spec fn is_value_for(column: Column, cell: Str, value: [u8]) -> Bool {
   }
 }
 
+// Whether the cell is what its type's description says. Decimals are only tested.
+spec fn is_as_described(kind: ColumnType, cell: Str) -> Bool {
+  match kind {
+    :text => true
+    :integer => parsed_int(cell) is some(number) and Int.min_value() <= number <= Int.max_value()
+    :decimal => false
+    :float => cell.to_float() is some(number) and number.is_finite()
+    :boolean => styles.is_word_for(true, none, cell) or styles.is_word_for(false, none, cell)
+    :date => time.parsed_date(cell) is not none
+    :timestamp => time.parsed_timestamp(cell) is not none
+  }
+}
+
 // Does the same as `add_cell` for a cell in the standard form, that of a column with no settings.
 // This and `parse_decimal` are inline because a call for each cell slows a whole job by about 5%.
 pub inline fn add_value(edit out: Text, column: Column, cell: Str) -> Problem? {
@@ -130,6 +143,12 @@ pub inline fn add_value(edit out: Text, column: Column, cell: Str) -> Problem? {
     is_value_for(column, cell, out.bytes[old out.size..])
   } else {
     out == old out
+  }
+
+  // No cell is blamed for a fault that it doesn't have.
+  claim if result is some(:missing) { cell.is_empty() and not column.is_optional }
+  claim if result is some(:wrong_type) {
+    not cell.is_empty() and not is_as_described(column.kind, cell)
   }
 
   if cell.is_empty() {
