@@ -54,7 +54,8 @@
   there. `-00:00` means `Z`. A date with no time is still not a timestamp.
 - `assume_offset`, `thousands` and `decimal_mark` don't change the wording of a reason.
 - A `source_field` of `null` is invalid. One of only spaces is a name like any other, even with `trim`.
-- A timestamp loses any places after the ninth, and a leap second becomes the next second.
+- A timestamp loses any places after the ninth, and a leap second becomes the next second. So
+  `9999-12-31T23:59:60Z` is outside the years 0000 to 9999. A year of five digits is just malformed.
 - A byte-order mark at the start is skipped, and the last row needs no line ending.
 - A row is rejected if it has a quote in an unquoted cell, text after a closing quote, a lone carriage
   return outside quotes, bytes that aren't UTF-8, or the wrong number of cells. It then gets only

@@ -41,8 +41,8 @@ pub table Change | message: Str {
   input_contents | "the input's contents changed"
 }
 
-// Whether the job was begun before repeated headers were rejected. It has to end with the bytes
-// that it would have had then.
+// Whether the job was begun before a repeated header or a year out of range had its own reason. It
+// has to end with the bytes that it would have had then.
 pub fn Checkpoint.is_earlier_job(self) -> Bool { @ends_digest is none }
 
 // Whether these rules, as a rules file gives them, and this input are the job's.

@@ -179,7 +179,7 @@ fn Converter.add_record(self, text: [u8], edit out: Text) -> Text? {
       values.add_value(edit out, column, cell)
     }
 
-    if outcome is some(problem) { reasons.push(describe(column, problem)) }
+    if outcome is some(problem) { reasons.push(@describe(column, problem)) }
   })
 
   if @source is some(source) { out.add(source) }
@@ -197,14 +197,19 @@ fn is_name(cell: Str, column: Column, index: Int) -> Bool {
   cell == column.name or (index == 0 and cell.trim_prefix(rows.byte_order_mark) == column.name)
 }
 
-fn describe(column: Column, problem: values.Problem) -> Text {
-  style = column.style.value
+fn Converter.describe(self, column: Column, problem: values.Problem) -> Text {
   match problem {
     :missing => "{column.name}: is empty"
-    :wrong_type if style.has_boolean_words() => "{column.name}: expected a word for true or false"
-    :wrong_type if style.date_format is some(format) => {
-      "{column.name}: expected a {column.kind.name} ({format})"
+    :year_out_of_range if not @is_earlier_job => {
+      "{column.name}: is outside the years 0000 to 9999 in UTC"
     }
-    :wrong_type => "{column.name}: expected {column.kind.description}"
+    :wrong_type | :year_out_of_range => "{column.name}: expected {expected_form(column)}"
   }
+}
+
+fn expected_form(column: Column) -> Text {
+  style = column.style.value
+  if style.has_boolean_words() { return "a word for true or false" }
+  if style.date_format is some(format) { return "a {column.kind.name} ({format})" }
+  column.kind.description
 }

@@ -1542,3 +1542,15 @@ test "a new job blames the year just when that's the only fault, whatever the co
     expect read_file("job/rejects.csv") == rejects
   })
 }
+
+test "a null word reads a placeholder that's out of range as null, unless it's quoted"
+    with scenarios {
+  placeholder = "9999-12-31T23:59:59-05:00"
+  with_input("until\n{placeholder}\n\"{placeholder}\"\n", () => {
+    set_rules("\"null_words\": [\"{placeholder}\"]", [
+      `{"name": "until", "type": "timestamp", "optional": true}`,
+    ])
+    expect run_command(convert).exit_code == 0
+    expect_output([`{"until":null}`], ["2,3,\"{out_of_years}\",\"\"\"{placeholder}\"\"\""])
+  })
+}

@@ -6,7 +6,7 @@ import ./numbers
 import ./rules { Column, ColumnType }
 import ./styles { Style, Word }
 
-pub type Problem = missing | wrong_type
+pub type Problem = missing | wrong_type | year_out_of_range
 
 const digits = ascii_set("0123456789")
 const zero = ascii_set("0")
@@ -151,6 +151,11 @@ pub inline fn add_value(edit out: Text, column: Column, cell: Str) -> Problem? {
     not cell.is_empty() and not is_as_described(column.kind, cell)
   }
 
+  claim (result is some(:year_out_of_range))
+    == (column.kind is :timestamp
+      and is_as_described(:timestamp, cell)
+      and not time.is_valid_timestamp(cell))
+
   if cell.is_empty() {
     if not column.is_optional { return :missing }
     out.add("null")
@@ -173,7 +178,10 @@ pub inline fn add_value(edit out: Text, column: Column, cell: Str) -> Problem? {
       out.add("\"{cell}\"")
     }
     :timestamp => {
-      timestamp = time.Timestamp.parse(cell) catch _ { return :wrong_type }
+      timestamp = time.Timestamp.parse(cell) catch e {
+        return if e is :too_large { :year_out_of_range } else { :wrong_type }
+      }
+
       out.add("\"{timestamp}\"")
     }
   }

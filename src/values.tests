@@ -69,7 +69,19 @@ test "a timestamp keeps nine places, and a leap second becomes the next second" 
   expect converted(:timestamp, "2027-01-01T10:00:00.1234567899Z")
     == `"2027-01-01T10:00:00.123456789Z"`
   expect converted(:timestamp, "2016-12-31T23:59:60Z") == `"2017-01-01T00:00:00Z"`
-  expect converted(:timestamp, each("2027-01-01T10:00:60Z", "9999-12-31T23:00:00-01")) is none
+  expect converted(:timestamp, each("2027-01-01T10:00:60Z", "9999-12-31T23:59:60-05")) is none
+}
+
+test "a timestamp has to be in the years 0000 to 9999 in UTC" {
+  expect converted(:timestamp, "0000-01-01T01:00:00+01") == `"0000-01-01T00:00:00Z"`
+  expect converted(:timestamp, "9999-12-31T22:59:59.9999999999-01")
+    == `"9999-12-31T23:59:59.999999999Z"`
+  expect converted(:timestamp, "10000-01-01T00:00:00Z") is none
+
+  var out = ""
+  column = Column { name: "a", kind: :timestamp, style: Flat(Style { assume_offset: "+05:30" }) }
+  cell = each("9999-12-31T23:00:00-01", "9999-12-31T23:59:60Z", "0000-01-01 00:00:00")
+  expect add_cell(edit out, column, cell, false) == :year_out_of_range and out == ""
 }
 
 table Symbol | text: Str {
@@ -187,6 +199,4 @@ test "an assumed offset applies only to a time with none of its own" {
   for rest in ["", "T", " 10:00", " 10:00:00.", " 10:00:00 ", " 10:00:00+", " 10:00:00 UTC"] {
     expect styled(:timestamp, style, "2027-01-01{rest}") is none
   }
-
-  expect styled(:timestamp, style, "0000-01-01 00:00:00") is none
 }
