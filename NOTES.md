@@ -1,12 +1,7 @@
 # Notes
 
 ## Open questions about the spec
-- With `source_field`, which name should the records have if the input is renamed between runs? The
-  ticket asks for the name that the command gives, but that would break rule 2, and give one export two
-  names. For now the job resumes, and keeps the name that it was begun with. It could be refused instead.
-- What should `source_field` hold if the input's name isn't UTF-8? A text cell like that is rejected, but
-  that would break rule 15. For now each invalid sequence is written as U+FFFD, so two names that differ
-  only in those bytes look the same.
+None.
 
 ## Rules that must always hold
 1. Every input row appears exactly once, among the records or the rejects.
@@ -54,6 +49,7 @@
   there. `-00:00` means `Z`. A date with no time is still not a timestamp.
 - `assume_offset`, `thousands` and `decimal_mark` don't change the wording of a reason.
 - A `source_field` of `null` is invalid. One of only spaces is a name like any other, even with `trim`.
+- Two inputs whose names differ only in bytes that aren't UTF-8 can get the same name in `source_field`.
 - A timestamp loses any places after the ninth, and a leap second becomes the next second. So
   `9999-12-31T23:59:60Z` is outside the years 0000 to 9999. A year of five digits is just malformed.
 - A byte-order mark at the start is skipped, and the last row needs no line ending.
@@ -89,5 +85,5 @@
   regular file with nothing past its size, unlike those in /proc. Neither the input nor the rules can be
   one of the job's outputs, by any name.
 - The job's folder may itself be reached through a link. It's made if it's missing, and so are any missing
-  folders above it.
+  folders above it. A hard link to an output is that same file, so it changes with the job.
 - A signal ends the program at once, like a kill. It loses only the work since the last checkpoint.
