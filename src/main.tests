@@ -642,6 +642,14 @@ test "a row over the limit gets only that reason, and its line ending isn't coun
   })
 }
 
+test "a quote escaped with a backslash closes its cell, so the cell's next line is a row"
+    with scenarios {
+  with_input("id,note\n1,\"a 5\\\" pipe\n99,inner\nend\"\n", () => {
+    expect run_command(convert) == ended(0, "finished: 3 rows, 1 record, 2 rejects")
+    expect read_file("job/records.jsonl") == `{"id":99,"note":"inner"}` + "\n"
+  })
+}
+
 test "the limit doesn't apply to the header" with scenarios {
   with_input("\"a\nb\"\nx\n", () => {
     write_file("rules.json", `{"max_lines": 1, "columns": [{"name": "a\nb", "type": "text"}]}`)
