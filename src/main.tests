@@ -8,8 +8,20 @@ import server/scenarios {
 }
 import ./output
 
-const id_and_note =
-  `{"columns": [{"name": "id", "type": "integer"}, {"name": "note", "type": "text"}]}`
+const id_column = `{"name": "id", "type": "integer"}`
+const note_column = `{"name": "note", "type": "text"}`
+const optional_note = `{"name": "note", "type": "text", "optional": true}`
+const id_and_note: List<Text> = [id_column, note_column]
+
+// `settings` is what stands beside the columns, as in `"trim": true`.
+fn rules_json(settings: Str = "", columns: [Text] = id_and_note) -> Text {
+  comma = if settings.is_empty() { "" } else { ", " }
+  "\{{settings}{comma}\"columns\": [{columns.join(", ")}]}"
+}
+
+fn set_rules(settings: Str = "", columns: [Text] = id_and_note) {
+  write_file("rules.json", rules_json(settings, columns))
+}
 
 const convert = "in.csv --rules rules.json --job job"
 
@@ -24,7 +36,8 @@ const sample_rejects = """
   """
 
 fn with_input(contents: [u8], scene: fn()) {
-  files = [("in.csv", contents), ("rules.json", id_and_note.bytes)]
+  default_rules = rules_json()
+  files = [("in.csv", contents), ("rules.json", default_rules.bytes)]
   scenarios.run(main, autostart: false, files: files, scene)
 }
 
@@ -53,8 +66,10 @@ test "good rows go to one file and bad rows to another" with scenarios {
 
 test "an input may have another delimiter, no header and no rows" with scenarios {
   with_input("a,b\t1\n", () => {
-    columns = `[{"name": "a", "type": "text"}, {"name": "b", "type": "boolean"}]`
-    write_file("rules.json", "\{\"delimiter\": \"\\t\", \"header\": false, \"columns\": {columns}}")
+    set_rules(`"delimiter": "\t", "header": false`, [
+      `{"name": "a", "type": "text"}`,
+      `{"name": "b", "type": "boolean"}`,
+    ])
     expect run_command(convert).exit_code == 0
     expect read_file("job/records.jsonl") == "\{\"a\":\"a,b\",\"b\":true}\n"
 
@@ -67,8 +82,7 @@ test "an input may have another delimiter, no header and no rows" with scenarios
 test "the first row is found after a byte-order mark, or a header of two lines" with scenarios {
   (start, has_header, line) = each(("\u{feff}", false, 1), ("\"a\nb\"\n", true, 3))
   with_input("{start}x\n", () => {
-    columns = `[{"name": "a\nb", "type": "integer"}]`
-    write_file("rules.json", "\{\"header\": {has_header}, \"columns\": {columns}}")
+    set_rules("\"header\": {has_header}", [`{"name": "a\nb", "type": "integer"}`])
     expect run_command(convert) == ended(0, "finished: 1 row, 0 records, 1 reject")
     expect read_file("job/rejects.csv")
       == "row,line,reason,text\n1,{line},\"a\nb: expected a 64-bit integer\",\"x\"\n"
@@ -256,37 +270,31 @@ fn expect_refusal(reason: Str) {
 }
 
 test "resuming is refused if any rule changed" with scenarios {
-  (from, to) = each(
-    ("integer", "decimal"),
-    ("note", "remark"),
-    (`"text"`, `"text", "optional": true`),
-    ("]", `], "delimiter": ";"`),
-    ("]", `], "header": false`),
-    ("]", `], "trim": true`),
-    ("]", `], "source_field": "source"`),
-    (`"text"`, `"text", "null_words": ["last"]`),
+  changed = each(
+    rules_json().replace("integer", "decimal"),
+    rules_json().replace("note", "remark"),
+    rules_json(columns: [id_column, optional_note]),
+    rules_json(`"delimiter": ";"`),
+    rules_json(`"header": false`),
+    rules_json(`"trim": true`),
+    rules_json(`"source_field": "source"`),
+    rules_json(columns: [id_column, `{"name": "note", "type": "text", "null_words": ["last"]}`]),
   )
   with_input(sample, () => {
     leave_interrupted_job()
-    write_file("rules.json", id_and_note.replace(from, to))
+    write_file("rules.json", changed)
     expect_refusal("the column rules changed")
 
     // The same rules, laid out differently, are no change.
-    write_file("rules.json", json.pretty(id_and_note.replace(" ", "")))
+    write_file("rules.json", json.pretty(rules_json().replace(" ", "")))
     expect run_command(convert).exit_code == 0
     expect_sample_output()
   })
 }
 
-// With none, the rules leave the limit out.
-fn set_max_lines(limit: Int?) {
-  setting = if limit is some(lines) { ", \"max_lines\": {lines}" } else { "" }
-  write_file("rules.json", id_and_note.replace("]", "]{setting}"))
-}
-
 test "a limit below 0 starts no job" with scenarios {
   with_input("id,note\n1,ok\n", () => {
-    set_max_lines(-1)
+    set_rules(`"max_lines": -1`)
     result = run_command(convert)
     expect result.exit_code == 2 and result.stderr.contains(`the rules are invalid: "max_lines"`)
     expect read_file("job/checkpoint.json") is none
@@ -295,13 +303,19 @@ test "a limit below 0 starts no job" with scenarios {
 
 test "resuming is refused if the limit changed, but not if the default is written out"
     with scenarios {
-  limits: List<Int?> = [none, 0, 1000, 1001]
-  (first, second) = (each(limits), each(limits))
+  limits = [
+    ("", 1000),
+    (`"max_lines": 0`, 0),
+    (`"max_lines": 1000`, 1000),
+    (`"max_lines": 1001`, 1001),
+  ]
+  (first, first_limit) = each(limits)
+  (second, second_limit) = each(limits)
   with_input(sample, () => {
-    set_max_lines(first)
+    set_rules(first)
     leave_interrupted_job()
-    set_max_lines(second)
-    if (first else 1000) == (second else 1000) {
+    set_rules(second)
+    if first_limit == second_limit {
       expect run_command(convert).exit_code == 0
       expect_sample_output()
     } else {
@@ -328,16 +342,15 @@ fn begin_earlier_job() {
 }
 
 test "a job from before there were limits has none, however often it's restarted" with scenarios {
-  limits: List<Int?> = [none, 0]
   long_row_and_bad_row = "1,\"{"\n".repeat(1000)}\"\nx,a\n"
   with_input("id,note\n" + long_row_and_bad_row.repeat(2), () => {
     begin_earlier_job()
     for row in [0, 2, 4] {
-      set_max_lines(each(limits))
+      set_rules(each("", `"max_lines": 0`))
       result = run_command("{convert} --pause-after 1 --continue-after {row}")
       expect result.exit_code == if row == 4 { 0 } else { 3 }
       for limit in [1, 1000, 1001] {
-        set_max_lines(limit)
+        set_rules("\"max_lines\": {limit}")
         expect_refusal("the column rules changed")
       }
     }
@@ -360,7 +373,7 @@ test "resuming is refused if the input's size or time changed" with scenarios {
 test "a finished or paused job is refused too, if its rules or its input changed" with scenarios {
   (pause_after, exit_code) = each((0, 0), (1, 3))
   (name, contents, reason) = each(
-    ("rules.json", id_and_note.replace("integer", "decimal"), "the column rules changed"),
+    ("rules.json", rules_json().replace("integer", "decimal"), "the column rules changed"),
     ("in.csv", sample + "\n", "the input's size changed"),
     ("in.csv", sample, "the input's modification time changed"),
   )
@@ -613,7 +626,7 @@ const joined_rows = "2,\"Fragile\n" + "9,ok\n".repeat(999) + "1002,pipe 12\""
 test "two stray quotes that join 1,001 lines make a reject and a pause" with scenarios {
   with_input("id,note\n1,ok\n{joined_rows}\n1003,ok\n", () => {
     expect_pause(each("", "--checkpoint-every 1K"), 2)
-    set_max_lines(1000)
+    set_rules(`"max_lines": 1000`)
     expect run_command("{convert} --continue-after 2")
       == ended(0, "finished: 3 rows, 2 records, 1 reject")
     expect read_file("job/records.jsonl")
@@ -621,7 +634,7 @@ test "two stray quotes that join 1,001 lines make a reject and a pause" with sce
     expect read_file("job/rejects.csv")
       == "row,line,reason,text\n" + reject_entry(2, 3, too_many_lines, joined_rows)
 
-    set_max_lines(each(1001, 0))
+    set_rules(each(`"max_lines": 1001`, `"max_lines": 0`))
     expect_refusal("the column rules changed")
     expect run_command("{convert}2") == ended(0, "finished: 3 rows, 3 records, 0 rejects")
   })
@@ -631,7 +644,7 @@ test "a row over the limit gets only that reason, and its line ending isn't coun
     with scenarios {
   (second, last) = ("x,\"a\nb\nc\",extra", "4,\"a\nb\nc\"")
   with_input("id,note\r\n1,\"a\r\nb\"\r\n{second}\n3,ok\n{last}", () => {
-    set_max_lines(2)
+    set_rules(`"max_lines": 2`)
     expect run_command(convert) == finished_with_warning("4 rows, 2 records, 2 rejects")
     expect read_file("job/records.jsonl")
       == "\{\"id\":1,\"note\":\"a\\r\\nb\"}\n\{\"id\":3,\"note\":\"ok\"}\n"
@@ -652,7 +665,7 @@ test "a quote escaped with a backslash closes its cell, so the cell's next line 
 
 test "the limit doesn't apply to the header" with scenarios {
   with_input("\"a\nb\"\nx\n", () => {
-    write_file("rules.json", `{"max_lines": 1, "columns": [{"name": "a\nb", "type": "text"}]}`)
+    set_rules(`"max_lines": 1`, [`{"name": "a\nb", "type": "text"}`])
     expect run_command(convert) == ended(0, "finished: 1 row, 1 record, 0 rejects")
   })
 }
@@ -818,7 +831,7 @@ test "just the rows over the limit are rejected for it, and they pause a job as 
   }
 
   with_input(input, () => {
-    set_max_lines(limit)
+    set_rules("\"max_lines\": {limit}")
     options = "--checkpoint-every {Int(block_size) + 1} --pause-after {pause_after}"
     var last_pause = 0
     for row in pauses {
@@ -849,10 +862,6 @@ test "any bytes at all convert the same way in small blocks as in large" (
   })
 }
 
-fn set_rules(shared: Str, columns: [Str]) {
-  write_file("rules.json", "\{{shared}, \"columns\": [{columns.join(", ")}]}")
-}
-
 fn expect_output(records: [Str], rejects: [Str]) {
   expect read_file("job/records.jsonl") == "{records.join("\n")}\n"
   expect read_file("job/rejects.csv") == "row,line,reason,text\n{rejects.join("\n")}\n"
@@ -862,9 +871,9 @@ test "cells are trimmed and null words are empty, but a reject keeps its text" w
   rows = " 1\t, NULL ,\"NULL\"\n-1,2,x\n3,\"NULL\",x\n4,null,x\n\" 5 \",-1,\"  \"\n6,1, \"x\"\n"
   with_input("id,stock,note\n{rows}", () => {
     set_rules(`"trim": true, "null_words": ["NULL", "-1"]`, [
-      `{"name": "id", "type": "integer"}`,
+      id_column,
       `{"name": "stock", "type": "integer", "optional": true}`,
-      `{"name": "note", "type": "text", "optional": true}`,
+      optional_note,
     ])
     expect run_command(convert) == ended(0, "finished: 6 rows, 2 records, 4 rejects")
     expect_output(
@@ -881,7 +890,7 @@ test "cells are trimmed and null words are empty, but a reject keeps its text" w
 
 test "the header isn't trimmed" with scenarios {
   with_input("id, note\n", () => {
-    write_file("rules.json", id_and_note.replace("]", `], "trim": true`))
+    set_rules(`"trim": true`)
     expect run_command(convert) == wrong_name(" note", 2, "note")
   })
 }
@@ -904,7 +913,7 @@ test "a grouped integer keeps its range, and a column's own settings win" with s
     " -9.223.372.036.854.775.808 , a \n9.223.372.036.854.775.808,b\n1234.567,b\n1.2345,b\n1,a\n"
   with_input("id,code\n{rows}", () => {
     set_rules(`"trim": true, "thousands": ".", "null_words": ["NULL"], "assume_offset": "Z"`, [
-      `{"name": "id", "type": "integer"}`,
+      id_column,
       `{"name": "code", "type": "text", "trim": false, "null_words": ["a"]}`,
     ])
     expect run_command(convert) == ended(0, "finished: 5 rows, 1 record, 4 rejects")
@@ -922,10 +931,7 @@ test "a grouped integer keeps its range, and a column's own settings win" with s
 
 test "settings that clash in a column start no job" with scenarios {
   with_input("id,amount\n1,1.234\n", () => {
-    set_rules(`"thousands": "."`, [
-      `{"name": "id", "type": "integer"}`,
-      `{"name": "amount", "type": "decimal"}`,
-    ])
+    set_rules(`"thousands": "."`, [id_column, `{"name": "amount", "type": "decimal"}`])
     reason = `column "amount" has the same mark for thousands and decimal_mark`
     expect run_command(convert) == ended(2, "the rules are invalid: {reason}")
     expect read_file("job/checkpoint.json") is none
@@ -948,7 +954,7 @@ test "a German export is read as it's written, and no other form is guessed at" 
   with_input(export, () => {
     marks = `"delimiter": ";", "thousands": ".", "decimal_mark": ",", "date_format": "DD.MM.YYYY"`
     set_rules(marks + `, "true_words": ["wahr"], "false_words": ["falsch"]`, [
-      `{"name": "id", "type": "integer"}`,
+      id_column,
       `{"name": "amount", "type": "decimal"}`,
       `{"name": "due", "type": "date"}`,
       `{"name": "paid", "type": "boolean"}`,
@@ -973,8 +979,7 @@ test "a German export is read as it's written, and no other form is guessed at" 
 
 test "a setting that doesn't fit its column starts no job" with scenarios {
   with_input("id,due\n1,2027-01-31\n", () => {
-    due = `{"name": "due", "type": "date", "assume_offset": "Z"}`
-    write_file("rules.json", id_and_note.replace(`{"name": "note", "type": "text"}`, due))
+    set_rules(columns: [id_column, `{"name": "due", "type": "date", "assume_offset": "Z"}`])
     reason = `column "due" has a setting that doesn't fit its type`
     expect run_command(convert) == ended(2, "the rules are invalid: {reason}")
   })
@@ -1040,7 +1045,7 @@ test "no fault or edit to the rules makes one job read a column in two ways" wit
   readings = [("M/D/YYYY", "2027-01-02"), ("D/M/YYYY", "2027-02-01")]
   with_input("due\n1/2/2027\n1/2/2027\n", () => {
     for index, (format, _) in readings {
-      write_file("rules{index}.json", "\{\"date_format\": \"{format}\", \"columns\": [{column}]}")
+      write_file("rules{index}.json", rules_json("\"date_format\": \"{format}\"", [column]))
     }
 
     simulate(() => for index in 0..2 { _ = run_command(command.replace(".json", "{index}.json")) })
@@ -1057,9 +1062,6 @@ test "no fault or edit to the rules makes one job read a column in two ways" wit
     expect accepted == 1
   })
 }
-
-const id_column = `{"name": "id", "type": "integer"}`
-const optional_note = `{"name": "note", "type": "text", "optional": true}`
 
 test "a source_field that's a column's name starts no job" with scenarios {
   with_input("id,note\n1,a\n", () => {
@@ -1124,10 +1126,11 @@ fn expect_source_job_finishes(path: Str) {
 
 test "resuming is refused if the source_field was changed or removed" with scenarios {
   with_paused_source_job(() => {
-    set_rules(each(`"source_field": "export"`, `"header": true`), [id_column])
+    set_rules(each(`"source_field": "export"`, ""), [id_column])
     expect_refusal("the column rules changed")
     expect run_command("{convert} --pause-after 2 --continue-after 3").exit_code == 4
 
+    // The order of the keys is no change.
     write_file("rules.json", "\{\"columns\": [{id_column}], \"source_field\": \"source\"}")
     expect_source_job_finishes("in.csv")
   })
@@ -1161,9 +1164,9 @@ test "a source_field adds itself to each record, and changes no reject or pause"
 ) with scenarios {
   field = each(any_name, "note")
   with_input("id,note\n" + rows.map(row => row.text).join("\n"), () => {
-    plain_rules = id_and_note.replace("]", "], \"trim\": {is_trimmed}")
-    write_file("rules.json", plain_rules)
-    write_file("named.json", plain_rules.replace("]", "], \"source_field\": {json.quote(field)}"))
+    trim = "\"trim\": {is_trimmed}"
+    set_rules(trim)
+    write_file("named.json", rules_json("{trim}, \"source_field\": {json.quote(field)}"))
     loop {
       pauses = "--pause-after {pause_after} --continue-after {saved_rows()}"
       options = "--checkpoint-every {Int(block_size) + 1} {pauses}"
@@ -1213,7 +1216,7 @@ const contents_changed =
 
 test "a paused job doesn't go on with another export of the same size and time" with scenarios {
   with_input("id\n1\nx\n3\n", () => {
-    set_rules(`"header": true`, [id_column])
+    set_rules(columns: [id_column])
     write_with_input_time("tue.csv", "id\n7\n8\n9\n")
     expect_pause("--pause-after 1", 2)
     expect run_command("{convert.replace("in.csv", "tue.csv")} --continue-after 2")
@@ -1296,7 +1299,7 @@ test "a run doesn't finish if an end of its input changes under it, whatever the
 
 test "an earlier job never compares its input's contents" with scenarios {
   with_input(two_bad_runs, () => {
-    set_max_lines(1000)
+    set_rules(`"max_lines": 1000`)
     begin_earlier_job()
     expect_pause("--pause-after 2", 3)
     write_with_input_time("in.csv", two_bad_runs.replace("7,g", "8,h"))
@@ -1308,7 +1311,7 @@ test "an earlier job never compares its input's contents" with scenarios {
 
 test "an export that was cut in its last cell gets a warning, on each run" with scenarios {
   with_input("id,amount\n1,100.00\n2,12", () => {
-    set_rules(`"header": true`, [id_column, `{"name": "amount", "type": "decimal"}`])
+    set_rules(columns: [id_column, `{"name": "amount", "type": "decimal"}`])
     for _ in 0..2 {
       expect run_command(convert) == finished_with_warning("2 rows, 2 records, 0 rejects")
       expect read_file("job/records.jsonl")
@@ -1323,7 +1326,7 @@ test "wherever an export is cut, just the runs that finish warn, unless it ends 
   cut = export[..each(0..=export.size)]
   (has_header, is_earlier_job) = each((true, false), (false, false), (false, true))
   with_input(cut, () => {
-    write_file("rules.json", id_and_note.replace("]", "], \"header\": {has_header}"))
+    set_rules("\"header\": {has_header}")
     if is_earlier_job { begin_earlier_job() }
 
     // That's enough runs to get past each pause, and then to find the job finished.
@@ -1349,13 +1352,13 @@ test "it's the last byte of a long export that decides the warning" with scenari
   })
 }
 
-const text_id_and_note = id_and_note.replace("integer", "text")
+const text_id_and_note: List<Text> = [`{"name": "id", "type": "text"}`, note_column]
 const repeats_header = "repeats the header"
 
 test "a second header is rejected, even if it's quoted or has a byte-order mark" with scenarios {
   repeats = "id,note\n2,b\n\u{feff}id,note\r\n\"id\",\"note\"\n"
   with_input("id,note\n1,a\n{repeats}ID,note\nid, note\nnote,id\n", () => {
-    write_file("rules.json", text_id_and_note)
+    set_rules(columns: text_id_and_note)
     expect run_command(convert) == ended(0, "finished: 8 rows, 5 records, 3 rejects")
     expect read_file("job/rejects.csv")
       == "row,line,reason,text\n"
@@ -1366,14 +1369,14 @@ test "a second header is rejected, even if it's quoted or has a byte-order mark"
 }
 
 test "a second header that's bad for another reason keeps that one" with scenarios {
-  (column_rules, header, reason) = each(
+  (columns, header, reason) = each(
     (id_and_note, "id,note", "id: expected a 64-bit integer"),
     (text_id_and_note, "id", "expected 2 cells, found 1"),
     (text_id_and_note, "id,note,", "expected 2 cells, found 3"),
     (text_id_and_note, "\u{feff}\"id\",note", "a quote in a cell that doesn't start with one"),
   )
   with_input("id,note\n1,a\n{header}\n2,b\n", () => {
-    write_file("rules.json", column_rules)
+    set_rules(columns: columns)
     expect run_command(convert) == ended(0, "finished: 3 rows, 2 records, 1 reject")
     expect read_file("job/rejects.csv")
       == "row,line,reason,text\n" + reject_entry(2, 3, reason, header)
@@ -1382,14 +1385,14 @@ test "a second header that's bad for another reason keeps that one" with scenari
 
 test "with no header, a row of the columns' names is a record" with scenarios {
   with_input("id,note\n1,a\nid,note\n", () => {
-    write_file("rules.json", text_id_and_note.replace("]", `], "header": false`))
+    set_rules(`"header": false`, text_id_and_note)
     expect run_command(convert) == ended(0, "finished: 3 rows, 3 records, 0 rejects")
   })
 }
 
 test "second headers count toward a pause" with scenarios {
   with_input("id,note\n1,a\nid,note\nid,note\n2,b\n", () => {
-    write_file("rules.json", text_id_and_note.replace("]", `], "source_field": "source"`))
+    set_rules(`"source_field": "source"`, text_id_and_note)
     expect_pause("--pause-after 2", 3)
     expect run_command("{convert} --pause-after 2 --continue-after 3")
       == ended(0, "finished: 4 rows, 2 records, 2 rejects")
@@ -1467,7 +1470,7 @@ test "just the rows that repeat a new job's header are rejected, whatever its na
     columns = names.map(name => optional_note.replace(`"note"`, json.quote(name)))
     set_rules(
       "\"header\": {has_header}, \"trim\": {is_trimmed}, \"null_words\": {null_words}",
-      columns.map(column => column[..]),
+      columns,
     )
     if is_earlier_job { begin_earlier_job() }
 
