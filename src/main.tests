@@ -52,6 +52,21 @@ fn finished_with_warning(counts: Str) -> CommandResult {
   CommandResult { stderr: "{cut_warning}convert-rows: finished: {counts}\n" }
 }
 
+// An entry of rejects.csv, without its line ending.
+fn reject(row: Int, line: Int, reason: Str, text: Str) -> Text {
+  "{row},{line},\"{reason}\",\"{text.replace(`"`, `""`)}\""
+}
+
+fn as_lines(lines: [Text]) -> Text { lines.map(line => "{line}\n").join("") }
+
+fn expect_records(records: [Text], folder: Str = "job") {
+  expect read_file("{folder}/records.jsonl") == as_lines(records)
+}
+
+fn expect_rejects(rejects: [Text]) {
+  expect read_file("job/rejects.csv") == "row,line,reason,text\n" + as_lines(rejects)
+}
+
 fn expect_sample_output() {
   expect read_file("job/records.jsonl") == sample_records
   expect read_file("job/rejects.csv") == sample_rejects
@@ -71,11 +86,11 @@ test "an input may have another delimiter, no header and no rows" with scenarios
       `{"name": "b", "type": "boolean"}`,
     ])
     expect run_command(convert).exit_code == 0
-    expect read_file("job/records.jsonl") == "\{\"a\":\"a,b\",\"b\":true}\n"
+    expect_records([`{"a":"a,b","b":true}`])
 
     write_file("in.csv", "")
     expect run_command("{convert}2") == ended(0, "finished: 0 rows, 0 records, 0 rejects")
-    expect read_file("job2/records.jsonl") == ""
+    expect_records([], "job2")
   })
 }
 
@@ -84,8 +99,7 @@ test "the first row is found after a byte-order mark, or a header of two lines" 
   with_input("{start}x\n", () => {
     set_rules("\"header\": {has_header}", [`{"name": "a\nb", "type": "integer"}`])
     expect run_command(convert) == ended(0, "finished: 1 row, 0 records, 1 reject")
-    expect read_file("job/rejects.csv")
-      == "row,line,reason,text\n1,{line},\"a\nb: expected a 64-bit integer\",\"x\"\n"
+    expect_rejects([reject(1, line, "a\nb: expected a 64-bit integer", "x")])
   })
 }
 
@@ -484,7 +498,6 @@ test "a run stops if any part of an output's path is moved or replaced, and can 
   is_replaced = each(false, true)
   records_before = each(1, 5)
   command = "in.csv --rules rules.json --job a/b/job --checkpoint-every 4"
-  records = "\{\"id\":1,\"note\":\"a\"}\n"
   with_input("id,note\n" + "1,a\n".repeat(8), () => {
     set_disk_fault(:slow(1s))
     process = start_command(command)
@@ -507,7 +520,7 @@ test "a run stops if any part of an output's path is moved or replaced, and can 
     })
 
     expect run_command(command).exit_code == 0
-    expect read_file("a/b/job/records.jsonl") == records.repeat(8)
+    expect_records(List.filled(8, `{"id":1,"note":"a"}`), "a/b/job")
   })
 }
 
@@ -522,7 +535,7 @@ test "an output that grows after its last write stops the run" with scenarios {
 
     set_disk_fault(:ok)
     expect run_command(convert).exit_code == 0
-    expect read_file("job/records.jsonl") == "\{\"id\":1,\"note\":\"a\"}\n"
+    expect_records([`{"id":1,"note":"a"}`])
   })
 }
 
@@ -607,17 +620,12 @@ test "a quote that swallows the rest of the input pauses the job" with scenarios
     expect_pause("--checkpoint-every 64", 2)
     expect run_command("{convert} --continue-after 2")
       == ended(0, "finished: 2 rows, 1 record, 1 reject")
-    reject = "2,3,\"a quote that is never closed\",\"{rest.replace(`"`, `""`)}\"\n"
-    expect read_file("job/rejects.csv") == "row,line,reason,text\n{reject}"
+    expect_rejects([reject(2, 3, "a quote that is never closed", rest)])
   })
 }
 
 test "a run of lines that end with carriage returns pauses the job" with scenarios {
   with_input("id,note\n1,a\n" + "2,b\r".repeat(1000) + "\n3,c\n", () => expect_pause("", 2))
-}
-
-fn reject_entry(row: Int, line: Int, reason: Str, text: Str) -> Text {
-  "{row},{line},\"{reason}\",\"{text.replace(`"`, `""`)}\"\n"
 }
 
 const too_many_lines = "more lines than max_lines allows"
@@ -629,10 +637,8 @@ test "two stray quotes that join 1,001 lines make a reject and a pause" with sce
     set_rules(`"max_lines": 1000`)
     expect run_command("{convert} --continue-after 2")
       == ended(0, "finished: 3 rows, 2 records, 1 reject")
-    expect read_file("job/records.jsonl")
-      == "\{\"id\":1,\"note\":\"ok\"}\n\{\"id\":1003,\"note\":\"ok\"}\n"
-    expect read_file("job/rejects.csv")
-      == "row,line,reason,text\n" + reject_entry(2, 3, too_many_lines, joined_rows)
+    expect_records([`{"id":1,"note":"ok"}`, `{"id":1003,"note":"ok"}`])
+    expect_rejects([reject(2, 3, too_many_lines, joined_rows)])
 
     set_rules(each(`"max_lines": 1001`, `"max_lines": 0`))
     expect_refusal("the column rules changed")
@@ -646,12 +652,8 @@ test "a row over the limit gets only that reason, and its line ending isn't coun
   with_input("id,note\r\n1,\"a\r\nb\"\r\n{second}\n3,ok\n{last}", () => {
     set_rules(`"max_lines": 2`)
     expect run_command(convert) == finished_with_warning("4 rows, 2 records, 2 rejects")
-    expect read_file("job/records.jsonl")
-      == "\{\"id\":1,\"note\":\"a\\r\\nb\"}\n\{\"id\":3,\"note\":\"ok\"}\n"
-    expect read_file("job/rejects.csv")
-      == "row,line,reason,text\n"
-        + reject_entry(2, 4, too_many_lines, second)
-        + reject_entry(4, 8, too_many_lines, last)
+    expect_records([`{"id":1,"note":"a\r\nb"}`, `{"id":3,"note":"ok"}`])
+    expect_rejects([reject(2, 4, too_many_lines, second), reject(4, 8, too_many_lines, last)])
   })
 }
 
@@ -659,7 +661,7 @@ test "a quote escaped with a backslash closes its cell, so the cell's next line 
     with scenarios {
   with_input("id,note\n1,\"a 5\\\" pipe\n99,inner\nend\"\n", () => {
     expect run_command(convert) == ended(0, "finished: 3 rows, 1 record, 2 rejects")
-    expect read_file("job/records.jsonl") == `{"id":99,"note":"inner"}` + "\n"
+    expect_records([`{"id":99,"note":"inner"}`])
   })
 }
 
@@ -748,12 +750,11 @@ test "every row comes out once, in order, wherever the job stops" (
   block_size: u8,
   pause_after: u8,
 ) with scenarios {
-  var input = "id,note\n", records = "", rejects = "row,line,reason,text\n"
+  var input = "id,note\n", records = List<Text>(), rejects = List<Text>()
   for index, (row, ends_with_cr) in rows {
-    if row.note_json is some(note) { records += "\{\"id\":7,\"note\":{note}}\n" }
+    if row.note_json is some(note) { records.push("\{\"id\":7,\"note\":{note}}") }
     if row.reason is some(reason) {
-      line = input.count("\n") + 1
-      rejects += "{index + 1},{line},\"{reason}\",\"{row.text.replace(`"`, `""`)}\"\n"
+      rejects.push(reject(index + 1, input.count("\n") + 1, reason, row.text))
     }
 
     input += row.text + if ends_with_cr { "\r\n" } else { "\n" }
@@ -768,8 +769,8 @@ test "every row comes out once, in order, wherever the job stops" (
     }
 
     expect result.exit_code == 0
-    expect read_file("job/records.jsonl") == records
-    expect read_file("job/rejects.csv") == rejects
+    expect_records(records)
+    expect_rejects(rejects)
   })
 }
 
@@ -798,7 +799,7 @@ test "just the rows over the limit are rejected for it, and they pause a job as 
   pause_after: Few,
   block_size: u8,
 ) with scenarios {
-  var input = "id,note\n", rejects = "row,line,reason,text\n"
+  var input = "id,note\n", rejects = List<Text>()
   var records = 0, bad_run = 0, pauses = List<Int>()
   for index, (frame, note, ends_with_cr) in rows {
     text = frame.before + note.map(part => part.text).join("") + frame.after
@@ -811,7 +812,7 @@ test "just the rows over the limit are rejected for it, and they pause a job as 
     is_too_long = limit != 0 and 1 + max(text.count("\n"), text.count("\r")) > limit
     reason: Str? = if is_too_long and not is_broken { too_many_lines } else { frame.reason }
     if reason is some(why) {
-      rejects += reject_entry(index + 1, input.count("\n") + 1, why, text)
+      rejects.push(reject(index + 1, input.count("\n") + 1, why, text))
       bad_run += if is_broken or is_too_long {
         max(max(row.count("\n"), row.count("\r")), 1)
       } else {
@@ -841,7 +842,7 @@ test "just the rows over the limit are rejected for it, and they pause a job as 
 
     expect run_command("{convert} {options} --continue-after {last_pause}").exit_code == 0
     expect written_records() == records
-    expect read_file("job/rejects.csv") == rejects
+    expect_rejects(rejects)
   })
 }
 
@@ -862,11 +863,6 @@ test "any bytes at all convert the same way in small blocks as in large" (
   })
 }
 
-fn expect_output(records: [Str], rejects: [Str]) {
-  expect read_file("job/records.jsonl") == "{records.join("\n")}\n"
-  expect read_file("job/rejects.csv") == "row,line,reason,text\n{rejects.join("\n")}\n"
-}
-
 test "cells are trimmed and null words are empty, but a reject keeps its text" with scenarios {
   rows = " 1\t, NULL ,\"NULL\"\n-1,2,x\n3,\"NULL\",x\n4,null,x\n\" 5 \",-1,\"  \"\n6,1, \"x\"\n"
   with_input("id,stock,note\n{rows}", () => {
@@ -876,15 +872,13 @@ test "cells are trimmed and null words are empty, but a reject keeps its text" w
       optional_note,
     ])
     expect run_command(convert) == ended(0, "finished: 6 rows, 2 records, 4 rejects")
-    expect_output(
-      [`{"id":1,"stock":null,"note":"NULL"}`, `{"id":5,"stock":null,"note":null}`],
-      [
-        `2,3,"id: is empty","-1,2,x"`,
-        `3,4,"stock: expected a 64-bit integer","3,""NULL"",x"`,
-        `4,5,"stock: expected a 64-bit integer","4,null,x"`,
-        `6,7,"a quote in a cell that doesn't start with one","6,1, ""x"""`,
-      ],
-    )
+    expect_records([`{"id":1,"stock":null,"note":"NULL"}`, `{"id":5,"stock":null,"note":null}`])
+    expect_rejects([
+      reject(2, 3, "id: is empty", "-1,2,x"),
+      reject(3, 4, "stock: expected a 64-bit integer", `3,"NULL",x`),
+      reject(4, 5, "stock: expected a 64-bit integer", "4,null,x"),
+      reject(6, 7, "a quote in a cell that doesn't start with one", `6,1, "x"`),
+    ])
   })
 }
 
@@ -904,7 +898,8 @@ test "a bad boolean's reason changes only if the words mean something else" with
   with_input("paid\n1\nx\n", () => {
     set_rules(words, [`{"name": "paid", "type": "boolean"}`])
     expect run_command(convert).exit_code == 0
-    expect_output([`{"paid":true}`], ["2,3,\"paid: expected {reason}\",\"x\""])
+    expect_records([`{"paid":true}`])
+    expect_rejects([reject(2, 3, "paid: expected {reason}", "x")])
   })
 }
 
@@ -917,15 +912,13 @@ test "a grouped integer keeps its range, and a column's own settings win" with s
       `{"name": "code", "type": "text", "trim": false, "null_words": ["a"]}`,
     ])
     expect run_command(convert) == ended(0, "finished: 5 rows, 1 record, 4 rejects")
-    expect_output(
-      [`{"id":-9223372036854775808,"code":" a "}`],
-      [
-        `2,3,"id: expected a 64-bit integer","9.223.372.036.854.775.808,b"`,
-        `3,4,"id: expected a 64-bit integer","1234.567,b"`,
-        `4,5,"id: expected a 64-bit integer","1.2345,b"`,
-        `5,6,"code: is empty","1,a"`,
-      ],
-    )
+    expect_records([`{"id":-9223372036854775808,"code":" a "}`])
+    expect_rejects([
+      reject(2, 3, "id: expected a 64-bit integer", "9.223.372.036.854.775.808,b"),
+      reject(3, 4, "id: expected a 64-bit integer", "1234.567,b"),
+      reject(4, 5, "id: expected a 64-bit integer", "1.2345,b"),
+      reject(5, 6, "code: is empty", "1,a"),
+    ])
   })
 }
 
@@ -960,20 +953,18 @@ test "a German export is read as it's written, and no other form is guessed at" 
       `{"name": "paid", "type": "boolean"}`,
     ])
     expect run_command(convert) == ended(0, "finished: 8 rows, 2 records, 6 rejects")
-    expect_output(
-      [
-        `{"id":1000,"amount":1234.50,"due":"2027-01-31","paid":true}`,
-        `{"id":7,"amount":-1234.5,"due":"2027-02-01","paid":false}`,
-      ],
-      [
-        `2,3,"amount: expected a decimal number","2;12.50;31.01.2027;falsch"`,
-        `3,4,"amount: expected a decimal number","3;0.123;31.01.2027;falsch"`,
-        `4,5,"due: expected a date (DD.MM.YYYY)","4;1,5;2027-01-31;falsch"`,
-        `5,6,"due: expected a date (DD.MM.YYYY)","5;1,5;29.02.2027;falsch"`,
-        `6,7,"paid: expected a word for true or false","6;1,5;01.02.2027;true"`,
-        `8,9,"due: expected a date (DD.MM.YYYY)","8;1,5;1.2.2027;wahr"`,
-      ],
-    )
+    expect_records([
+      `{"id":1000,"amount":1234.50,"due":"2027-01-31","paid":true}`,
+      `{"id":7,"amount":-1234.5,"due":"2027-02-01","paid":false}`,
+    ])
+    expect_rejects([
+      reject(2, 3, "amount: expected a decimal number", "2;12.50;31.01.2027;falsch"),
+      reject(3, 4, "amount: expected a decimal number", "3;0.123;31.01.2027;falsch"),
+      reject(4, 5, "due: expected a date (DD.MM.YYYY)", "4;1,5;2027-01-31;falsch"),
+      reject(5, 6, "due: expected a date (DD.MM.YYYY)", "5;1,5;29.02.2027;falsch"),
+      reject(6, 7, "paid: expected a word for true or false", "6;1,5;01.02.2027;true"),
+      reject(8, 9, "due: expected a date (DD.MM.YYYY)", "8;1,5;1.2.2027;wahr"),
+    ])
   })
 }
 
@@ -1010,16 +1001,14 @@ fn reword_american_rules() {
 }
 
 fn expect_american_output() {
-  expect_output(
-    [
-      `{"at":"2027-02-01T03:00:00Z","due":"2027-01-31"}`,
-      `{"at":"2027-02-01T10:00:00Z","due":null}`,
-    ],
-    [
-      `2,3,"at: expected a timestamp (M/D/YYYY)","31/1/2027 22:00:00,20270131"`,
-      `3,4,"due: expected a date (YYYYMMDD)","1/31/2027 22:00:00,1/31/2027"`,
-    ],
-  )
+  expect_records([
+    `{"at":"2027-02-01T03:00:00Z","due":"2027-01-31"}`,
+    `{"at":"2027-02-01T10:00:00Z","due":null}`,
+  ])
+  expect_rejects([
+    reject(2, 3, "at: expected a timestamp (M/D/YYYY)", "31/1/2027 22:00:00,20270131"),
+    reject(3, 4, "due: expected a date (YYYYMMDD)", "1/31/2027 22:00:00,1/31/2027"),
+  ])
 }
 
 test "a job resumes only with settings that mean what its own do" with scenarios {
@@ -1055,7 +1044,7 @@ test "no fault or edit to the rules makes one job read a column in two ways" wit
       exit_code = run_command(command.replace(".json", "{index}.json")).exit_code
       if exit_code == 4 { continue }
       expect exit_code == 0
-        and read_file("job/records.jsonl") == "\{\"due\":\"{date}\"}\n".repeat(2)
+      expect_records(List.filled(2, "\{\"due\":\"{date}\"}"))
       accepted += 1
     }
 
@@ -1087,13 +1076,11 @@ test "each record ends with the input's name, without its folders" with scenario
     set_rules(`"source_field": "source"`, [id_column, optional_note])
     expect run_command("{convert.replace("in.csv", path)} --checkpoint-every {each("1", "1K")}")
       == ended(0, "finished: 3 rows, 2 records, 1 reject")
-    expect_output(
-      [
-        `{"id":1,"note":"two\nlines","source":"orders-01.csv"}`,
-        `{"id":3,"note":null,"source":"orders-01.csv"}`,
-      ],
-      [`2,4,"expected 2 cells, found 3","2,x,orders-01.csv"`],
-    )
+    expect_records([
+      `{"id":1,"note":"two\nlines","source":"orders-01.csv"}`,
+      `{"id":3,"note":null,"source":"orders-01.csv"}`,
+    ])
+    expect_rejects([reject(2, 4, "expected 2 cells, found 3", "2,x,orders-01.csv")])
   })
 }
 
@@ -1103,7 +1090,7 @@ test "the input's name is never a null word" with scenarios {
     set_rules(`"source_field": "source", "trim": true, "null_words": ["NULL"]`, [optional_note])
     expect run_command(convert.replace("in.csv", "NULL"))
       == ended(0, "finished: 1 row, 1 record, 0 rejects")
-    expect read_file("job/records.jsonl") == `{"note":null,"source":"NULL"}` + "\n"
+    expect_records([`{"note":null,"source":"NULL"}`])
   })
 }
 
@@ -1118,10 +1105,11 @@ fn with_paused_source_job(scene: fn()) {
 fn expect_source_job_finishes(path: Str) {
   expect run_command("{convert.replace("in.csv", path)} --pause-after 2 --continue-after 3")
     == ended(0, "finished: 4 rows, 2 records, 2 rejects")
-  expect_output(
-    [`{"id":1,"source":"in.csv"}`, `{"id":4,"source":"in.csv"}`],
-    [`2,3,"id: expected a 64-bit integer","x"`, `3,4,"id: expected a 64-bit integer","y"`],
-  )
+  expect_records([`{"id":1,"source":"in.csv"}`, `{"id":4,"source":"in.csv"}`])
+  expect_rejects([
+    reject(2, 3, "id: expected a 64-bit integer", "x"),
+    reject(3, 4, "id: expected a 64-bit integer", "y"),
+  ])
 }
 
 test "resuming is refused if the source_field was changed or removed" with scenarios {
@@ -1197,7 +1185,7 @@ test "no fault or renaming gives one job's records two names" with scenarios {
     name = if read_file("job/checkpoint.json") is none { "renamed.csv" } else { "in.csv" }
     main_host().run_function(() => io.rename("in.csv", "renamed.csv"))
     expect run_command(command.replace("in.csv", "renamed.csv")).exit_code == 0
-    expect read_file("job/records.jsonl") == "\{\"id\":1,\"source\":\"{name}\"}\n".repeat(2)
+    expect_records(List.filled(2, "\{\"id\":1,\"source\":\"{name}\"}"))
   })
 }
 
@@ -1223,7 +1211,7 @@ test "a paused job doesn't go on with another export of the same size and time" 
       == contents_changed
 
     expect run_command("{convert} --continue-after 2").exit_code == 0
-    expect read_file("job/records.jsonl") == "\{\"id\":1}\n\{\"id\":3}\n"
+    expect_records([`{"id":1}`, `{"id":3}`])
   })
 }
 
@@ -1292,8 +1280,7 @@ test "a run doesn't finish if an end of its input changes under it, whatever the
     expect run_command(convert) == contents_changed
     write_with_input_time("in.csv", export)
     expect run_command(convert) == ended(0, "finished: 2 rows, 1 record, 1 reject")
-    expect read_file("job/records.jsonl")
-      == "\{\"id\":1,\"note\":\"{"a".repeat(export.size - 15)}\"}\n"
+    expect_records(["\{\"id\":1,\"note\":\"{"a".repeat(export.size - 15)}\"}"])
   })
 }
 
@@ -1314,8 +1301,7 @@ test "an export that was cut in its last cell gets a warning, on each run" with 
     set_rules(columns: [id_column, `{"name": "amount", "type": "decimal"}`])
     for _ in 0..2 {
       expect run_command(convert) == finished_with_warning("2 rows, 2 records, 0 rejects")
-      expect read_file("job/records.jsonl")
-        == `{"id":1,"amount":100.00}` + "\n" + `{"id":2,"amount":12}` + "\n"
+      expect_records([`{"id":1,"amount":100.00}`, `{"id":2,"amount":12}`])
     }
   })
 }
@@ -1360,11 +1346,11 @@ test "a second header is rejected, even if it's quoted or has a byte-order mark"
   with_input("id,note\n1,a\n{repeats}ID,note\nid, note\nnote,id\n", () => {
     set_rules(columns: text_id_and_note)
     expect run_command(convert) == ended(0, "finished: 8 rows, 5 records, 3 rejects")
-    expect read_file("job/rejects.csv")
-      == "row,line,reason,text\n"
-        + reject_entry(2, 3, repeats_header, "id,note")
-        + reject_entry(4, 5, repeats_header, "\u{feff}id,note")
-        + reject_entry(5, 6, repeats_header, `"id","note"`)
+    expect_rejects([
+      reject(2, 3, repeats_header, "id,note"),
+      reject(4, 5, repeats_header, "\u{feff}id,note"),
+      reject(5, 6, repeats_header, `"id","note"`),
+    ])
   })
 }
 
@@ -1378,8 +1364,7 @@ test "a second header that's bad for another reason keeps that one" with scenari
   with_input("id,note\n1,a\n{header}\n2,b\n", () => {
     set_rules(columns: columns)
     expect run_command(convert) == ended(0, "finished: 3 rows, 2 records, 1 reject")
-    expect read_file("job/rejects.csv")
-      == "row,line,reason,text\n" + reject_entry(2, 3, reason, header)
+    expect_rejects([reject(2, 3, reason, header)])
   })
 }
 
@@ -1396,10 +1381,14 @@ test "second headers count toward a pause" with scenarios {
     expect_pause("--pause-after 2", 3)
     expect run_command("{convert} --pause-after 2 --continue-after 3")
       == ended(0, "finished: 4 rows, 2 records, 2 rejects")
-    expect_output(
-      [`{"id":"1","note":"a","source":"in.csv"}`, `{"id":"2","note":"b","source":"in.csv"}`],
-      [`2,3,"repeats the header","id,note"`, `3,4,"repeats the header","id,note"`],
-    )
+    expect_records([
+      `{"id":"1","note":"a","source":"in.csv"}`,
+      `{"id":"2","note":"b","source":"in.csv"}`,
+    ])
+    expect_rejects([
+      reject(2, 3, repeats_header, "id,note"),
+      reject(3, 4, repeats_header, "id,note"),
+    ])
   })
 }
 
@@ -1449,7 +1438,7 @@ test "just the rows that repeat a new job's header are rejected, whatever its na
 
   (has_header, is_earlier_job) = each((true, false), (true, true), (false, false))
   var input = names.map(name => written_cell(name, true)).join(",") + "\n"
-  var rejects = "row,line,reason,text\n", row = 0
+  var rejects = List<Text>(), row = 0
   for changed in 0..names.size {
     for likeness in Likeness.all {
       var cells = copy names
@@ -1458,7 +1447,7 @@ test "just the rows that repeat a new job's header are rejected, whatever its na
       row += 1
       is_repeat = cells == names or (changed == 0 and likeness is :marked)
       if is_repeat and has_header and not is_earlier_job {
-        rejects += reject_entry(row, input.count("\n") + 1, repeats_header, text)
+        rejects.push(reject(row, input.count("\n") + 1, repeats_header, text))
       }
 
       input += text + sim.one_of(["\n", "\r\n"])
@@ -1478,7 +1467,7 @@ test "just the rows that repeat a new job's header are rejected, whatever its na
     options = "--checkpoint-every {Int(block_size) + 1} --pause-after 1"
     while run_command("{convert} {options} --continue-after {saved_rows()}").exit_code == 3 {}
     expect run_command(convert).exit_code == 0
-    expect read_file("job/rejects.csv") == rejects
+    expect_rejects(rejects)
   })
 }
 
@@ -1499,15 +1488,13 @@ test "a timestamp whose only fault is its year in UTC is rejected for that" with
   with_input(export, () => {
     set_rules(`"assume_offset": "-05:00"`, [`{"name": "until", "type": "timestamp"}`])
     expect run_command(convert) == ended(0, "finished: 6 rows, 2 records, 4 rejects")
-    expect_output(
-      [`{"until":"9999-12-31T23:59:59Z"}`, `{"until":"9999-12-31T23:59:59Z"}`],
-      [
-        "2,3,\"{out_of_years}\",\"9999-12-31 19:00:00\"",
-        "3,4,\"{out_of_years}\",\"9999-12-31T23:59:59-05:00\"",
-        "4,5,\"{out_of_years}\",\"0000-01-01T00:30:00+01:00\"",
-        "5,6,\"{not_a_timestamp}\",\"9999-12-32 23:59:59\"",
-      ],
-    )
+    expect_records([`{"until":"9999-12-31T23:59:59Z"}`, `{"until":"9999-12-31T23:59:59Z"}`])
+    expect_rejects([
+      reject(2, 3, out_of_years, "9999-12-31 19:00:00"),
+      reject(3, 4, out_of_years, "9999-12-31T23:59:59-05:00"),
+      reject(4, 5, out_of_years, "0000-01-01T00:30:00+01:00"),
+      reject(5, 6, not_a_timestamp, "9999-12-32 23:59:59"),
+    ])
   })
 }
 
@@ -1545,12 +1532,12 @@ test "a new job blames the year just when that's the only fault, whatever the co
     expect_pause("--pause-after 1", 1)
     expect run_command("{convert} --continue-after 1").exit_code == 0
 
-    var rejects = "row,line,reason,text\n" + reject_entry(1, 2, wrong_form, malformed)
+    var rejects: List<Text> = [reject(1, 2, wrong_form, malformed)]
     if is_outside {
-      rejects += reject_entry(2, 3, if is_earlier_job { wrong_form } else { out_of_years }, cell)
+      rejects.push(reject(2, 3, if is_earlier_job { wrong_form } else { out_of_years }, cell))
     }
 
-    expect read_file("job/rejects.csv") == rejects
+    expect_rejects(rejects)
   })
 }
 
@@ -1562,6 +1549,7 @@ test "a null word reads a placeholder that's out of range as null, unless it's q
       `{"name": "until", "type": "timestamp", "optional": true}`,
     ])
     expect run_command(convert).exit_code == 0
-    expect_output([`{"until":null}`], ["2,3,\"{out_of_years}\",\"\"\"{placeholder}\"\"\""])
+    expect_records([`{"until":null}`])
+    expect_rejects([reject(2, 3, out_of_years, "\"{placeholder}\"")])
   })
 }
