@@ -3,8 +3,9 @@ import file_details
 import json
 import sim
 import server/scenarios {
-  CommandResult, check_concurrent, kill, main_host, power_loss, read_file, read_file_bytes,
-  remove_file, run_command, set_disk_fault, start_command, wait, wait_for, write_file,
+  CommandResult, HostProcess, check_concurrent, kill, main_host, power_loss, read_file,
+  read_file_bytes, remove_file, run_command, set_disk_fault, start_command, wait, wait_for,
+  write_file,
 }
 import ./output
 
@@ -231,15 +232,33 @@ fn saved_rows() -> Int {
 
 fn written_records() -> Int { (read_file("job/records.jsonl") else "").count("\n") }
 
+// Starts a run on a disk that's slow enough for the test to step in once `is_reached` holds.
+fn run_until(command: Str, is_reached: fn() -> Bool) -> HostProcess {
+  set_disk_fault(:slow(1s))
+  process = start_command(command)
+  wait_for(5m, is_reached)
+  process
+}
+
+fn kill_when(command: Str, is_reached: fn() -> Bool) {
+  _ = run_until(command, is_reached)
+  kill()
+  set_disk_fault(:ok)
+}
+
+// The run that `run_until` started exits with 1, and its message has each of these words.
+fn expect_stop(process: HostProcess, words: [Str] = []) {
+  expect process.wait_for_exit(5m) == 1
+  for word in words { expect process.stderr().contains(word) }
+  set_disk_fault(:ok)
+}
+
 test "a kill loses less than two intervals' work, early or late in a job" with scenarios {
   interval = 100  // rows, of 4 bytes each
   command = "{convert} --checkpoint-every {4 * interval}"
   with_input("id,note\n" + "1,a\n".repeat(2000), () => {
-    set_disk_fault(:slow(1s))
     for rows in [250, 1500, 1900] {
-      _ = start_command(command)
-      wait_for(10m, () => written_records() >= rows)
-      kill()
+      kill_when(command, () => written_records() >= rows)
       expect written_records() - saved_rows() < 2 * interval
     }
 
@@ -276,9 +295,10 @@ fn leave_interrupted_job() {
   write_file("job/rejects.csv", sample_rejects + "5,")
 }
 
-fn expect_refusal(reason: Str) {
+// The run is refused, and changes none of the job's files.
+fn expect_refusal(reason: Str, command: Str = convert) {
   before = job_files()
-  expect run_command(convert)
+  expect run_command(command)
     == ended(4, "can't resume: {reason}. To start over, use a new job folder")
   expect job_files() == before
 }
@@ -450,13 +470,9 @@ test "a checkpoint that was edited is refused, even if it still parses" with sce
 
 test "an input that changes during a run stops it before the next checkpoint" with scenarios {
   with_input(sample, () => {
-    set_disk_fault(:slow(1s))
-    process = start_command("{convert} --checkpoint-every 8")
-    wait_for(5m, () => (read_file("job/records.jsonl") else "") != "")
+    process = run_until("{convert} --checkpoint-every 8", () => written_records() > 0)
     write_file("in.csv", sample.replace("last", "LAST"))
-    expect process.wait_for_exit(5m) == 1
-    expect process.stderr().contains("changed")
-    set_disk_fault(:ok)
+    expect_stop(process, ["changed"])
     expect_refusal("the input's modification time changed")
   })
 }
@@ -466,29 +482,25 @@ type Meddling = cut | rename | remove
 test "an output that's cut, renamed or removed during a run stops it" (meddling: Meddling)
     with scenarios {
   with_input(sample, () => {
-    set_disk_fault(:slow(1s))
-    process = start_command("{convert} --checkpoint-every 8")
-    wait_for(5m, () => (read_file("job/records.jsonl") else "") != "")
+    process = run_until("{convert} --checkpoint-every 8", () => written_records() > 0)
     main_host().run_function(() => match meddling {
       :cut => io.open_to_write("job/rejects.csv", durable: false).resize(0)
       :rename => io.rename("job/rejects.csv", "job/old.csv", durable: false)
       :remove => io.remove("job/rejects.csv", durable: false)
     })
 
-    expect process.wait_for_exit(5m) == 1
-    expect process.stderr().contains("rejects.csv")
-    expect process.stderr().contains(if meddling is :remove { "no such file" } else { "changed" })
+    expect_stop(process, [
+      "rejects.csv",
+      if meddling is :remove { "no such file" } else { "changed" },
+    ])
   })
 }
 
 test "a run doesn't finish in a job folder that was moved aside" with scenarios {
   with_input(sample, () => {
-    set_disk_fault(:slow(1s))
-    process = start_command("{convert} --checkpoint-every 8")
-    wait_for(5m, () => written_records() > 0)
+    process = run_until("{convert} --checkpoint-every 8", () => written_records() > 0)
     main_host().run_function(() => io.rename("job", "old", durable: false))
-    expect process.wait_for_exit(5m) == 1
-    expect process.stderr().contains("job") and process.stderr().contains("changed")
+    expect_stop(process, ["job", "changed"])
   })
 }
 
@@ -499,9 +511,10 @@ test "a run stops if any part of an output's path is moved or replaced, and can 
   records_before = each(1, 5)
   command = "in.csv --rules rules.json --job a/b/job --checkpoint-every 4"
   with_input("id,note\n" + "1,a\n".repeat(8), () => {
-    set_disk_fault(:slow(1s))
-    process = start_command(command)
-    wait_for(5m, () => (read_file("a/b/job/records.jsonl") else "").count("\n") >= records_before)
+    process = run_until(
+      command,
+      () => (read_file("a/b/job/records.jsonl") else "").count("\n") >= records_before,
+    )
     main_host().run_function(() => {
       io.rename(moved, "aside", durable: false)
       if is_replaced {
@@ -511,9 +524,8 @@ test "a run stops if any part of an output's path is moved or replaced, and can 
       }
     })
 
-    expect process.wait_for_exit(5m) == 1
+    expect_stop(process)
 
-    set_disk_fault(:ok)
     main_host().run_function(() => {
       io.remove_tree(moved)
       io.rename("aside", moved)
@@ -526,14 +538,10 @@ test "a run stops if any part of an output's path is moved or replaced, and can 
 
 test "an output that grows after its last write stops the run" with scenarios {
   with_input("id,note\n1,a\nx,b\nx,c\nx,d\n", () => {
-    set_disk_fault(:slow(1s))
-    process = start_command("{convert} --checkpoint-every 4")
-    wait_for(5m, () => (read_file("job/records.jsonl") else "") != "")
+    process = run_until("{convert} --checkpoint-every 4", () => written_records() > 0)
     main_host().run_function(() => io.open_to_write("job/records.jsonl", durable: false).add("1\n"))
-    expect process.wait_for_exit(5m) == 1
-    expect process.stderr().contains("records.jsonl") and process.stderr().contains("changed")
+    expect_stop(process, ["records.jsonl", "changed"])
 
-    set_disk_fault(:ok)
     expect run_command(convert).exit_code == 0
     expect_records([`{"id":1,"note":"a"}`])
   })
@@ -552,11 +560,7 @@ test "an input or rules file that's also one of the outputs isn't trimmed" with 
   is_linked = each(false, true)
   with_input(sample, () => {
     // This job stops before its second checkpoint, so a restart trims both outputs to nothing.
-    set_disk_fault(:slow(1s))
-    _ = start_command(convert)
-    wait_for(5m, () => read_file("job/rejects.csv") is not none)
-    kill()
-    set_disk_fault(:ok)
+    kill_when(convert, () => read_file("job/rejects.csv") is not none)
 
     contents = read_file(given)
     main_host().run_function(() => {
@@ -605,10 +609,7 @@ test "by default, it takes 100 bad rows to pause a job" with scenarios {
 test "a pause that has been inspected doesn't come back after a kill" with scenarios {
   with_input(two_bad_runs, () => {
     expect_pause("--pause-after 2", 3)
-    set_disk_fault(:slow(1s))
-    _ = start_command("{convert} --pause-after 2 --continue-after 3")
-    wait_for(5m, () => written_records() == 2)
-    kill()
+    kill_when("{convert} --pause-after 2 --continue-after 3", () => written_records() == 2)
     expect saved_rows() == 3
     expect_pause("--pause-after 2", 6)
   })
@@ -1019,7 +1020,7 @@ test "a job resumes only with settings that mean what its own do" with scenarios
 
     set_american_rules("D/M/YYYY")
     expect_refusal("the column rules changed")
-    expect run_command(go_on).exit_code == 4
+    expect_refusal("the column rules changed", go_on)
 
     reword_american_rules()
     expect run_command(go_on) == ended(0, "finished: 4 rows, 2 records, 2 rejects")
@@ -1116,7 +1117,7 @@ test "resuming is refused if the source_field was changed or removed" with scena
   with_paused_source_job(() => {
     set_rules(each(`"source_field": "export"`, ""), [id_column])
     expect_refusal("the column rules changed")
-    expect run_command("{convert} --pause-after 2 --continue-after 3").exit_code == 4
+    expect_refusal("the column rules changed", "{convert} --pause-after 2 --continue-after 3")
 
     // The order of the keys is no change.
     write_file("rules.json", "\{\"columns\": [{id_column}], \"source_field\": \"source\"}")
@@ -1199,16 +1200,14 @@ fn write_with_input_time(path: Str, contents: [u8]) {
   })
 }
 
-const contents_changed =
-  ended(4, "can't resume: the input's contents changed. To start over, use a new job folder")
+const contents_changed = "the input's contents changed"
 
 test "a paused job doesn't go on with another export of the same size and time" with scenarios {
   with_input("id\n1\nx\n3\n", () => {
     set_rules(columns: [id_column])
     write_with_input_time("tue.csv", "id\n7\n8\n9\n")
     expect_pause("--pause-after 1", 2)
-    expect run_command("{convert.replace("in.csv", "tue.csv")} --continue-after 2")
-      == contents_changed
+    expect_refusal(contents_changed, "{convert.replace("in.csv", "tue.csv")} --continue-after 2")
 
     expect run_command("{convert} --continue-after 2").exit_code == 0
     expect_records([`{"id":1}`, `{"id":3}`])
@@ -1241,11 +1240,7 @@ test "a job in any state is refused if, and only if, a changed byte is in the fi
   with_input(export, () => {
     state = sim.one_of(checkpoint.State.all)
     if state is :unfinished {
-      set_disk_fault(:slow(1s))
-      _ = start_command(convert)
-      wait_for(5m, () => read_file("job/checkpoint.json") is not none)
-      kill()
-      set_disk_fault(:ok)
+      kill_when(convert, () => read_file("job/checkpoint.json") is not none)
     } else {
       result = run_command("{convert} --pause-after {if state is :paused { 1 } else { 0 }}")
       expect result.exit_code == if state is :paused { 3 } else { 0 }
@@ -1253,12 +1248,11 @@ test "a job in any state is refused if, and only if, a changed byte is in the fi
 
     for at in [any_position % size] + edges.filter(edge => 0 <= edge < size) {
       write_with_input_time("in.csv", with_byte_changed(export, at))
-      before = job_files()
-      result = run_command("{convert} --continue-after 1")
+      go_on = "{convert} --continue-after 1"
       if at < end_size or at >= size - end_size {
-        expect result == contents_changed and job_files() == before
+        expect_refusal(contents_changed, go_on)
       } else {
-        expect result.exit_code == 0
+        expect run_command(go_on).exit_code == 0
       }
     }
   })
@@ -1269,15 +1263,11 @@ test "a run doesn't finish if an end of its input changes under it, whatever the
   export = export_of_size(3 * end_size)
   at = each(0, end_size - 1, 2 * end_size, export.size - 2)
   with_input(export, () => {
-    set_disk_fault(:slow(1s))
-    process = start_command(convert)
-    wait_for(5m, () => read_file("job/rejects.csv") is not none)
+    process = run_until(convert, () => read_file("job/rejects.csv") is not none)
     write_with_input_time("in.csv", with_byte_changed(export, at))
-    expect process.wait_for_exit(5m) == 1
-    expect process.stderr().contains("in.csv") and process.stderr().contains("changed")
+    expect_stop(process, ["in.csv", "changed"])
 
-    set_disk_fault(:ok)
-    expect run_command(convert) == contents_changed
+    expect_refusal(contents_changed)
     write_with_input_time("in.csv", export)
     expect run_command(convert) == ended(0, "finished: 2 rows, 1 record, 1 reject")
     expect_records(["\{\"id\":1,\"note\":\"{"a".repeat(export.size - 15)}\"}"])
