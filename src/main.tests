@@ -1,48 +1,47 @@
-// These tests run the real main on a simulated machine.
+// These tests, and those in scenes/, run the real main on a simulated machine.
 import file_details
 import json
 import sim
 import server/scenarios {
   CommandResult, HostProcess, check_concurrent, kill, main_host, power_loss, read_file,
-  read_file_bytes, remove_file, run_command, set_disk_fault, start_command, wait, wait_for,
-  write_file,
+  read_file_bytes, run_command, set_disk_fault, start_command, wait_for, write_file,
 }
 import ./output
 
-const id_column = `{"name": "id", "type": "integer"}`
+pub const id_column = `{"name": "id", "type": "integer"}`
 const note_column = `{"name": "note", "type": "text"}`
-const optional_note = `{"name": "note", "type": "text", "optional": true}`
+pub const optional_note = `{"name": "note", "type": "text", "optional": true}`
 const id_and_note: List<Text> = [id_column, note_column]
 
 // `settings` is what stands beside the columns, as in `"trim": true`.
-fn rules_json(settings: Str = "", columns: [Text] = id_and_note) -> Text {
+pub fn rules_json(settings: Str = "", columns: [Text] = id_and_note) -> Text {
   comma = if settings.is_empty() { "" } else { ", " }
   "\{{settings}{comma}\"columns\": [{columns.join(", ")}]}"
 }
 
-fn set_rules(settings: Str = "", columns: [Text] = id_and_note) {
+pub fn set_rules(settings: Str = "", columns: [Text] = id_and_note) {
   write_file("rules.json", rules_json(settings, columns))
 }
 
-const convert = "in.csv --rules rules.json --job job"
+pub const convert = "in.csv --rules rules.json --job job"
 
 // It starts with a byte-order mark, and its last row has no line ending.
-const sample = "\u{feff}id,note\r\n1,\"two\nlines\"\r\nx,bad\n3,5\" nail\n4,last"
-const sample_records = "\{\"id\":1,\"note\":\"two\\nlines\"}\n\{\"id\":4,\"note\":\"last\"}\n"
-const sample_rejects = """
+pub const sample = "\u{feff}id,note\r\n1,\"two\nlines\"\r\nx,bad\n3,5\" nail\n4,last"
+pub const sample_records = "\{\"id\":1,\"note\":\"two\\nlines\"}\n\{\"id\":4,\"note\":\"last\"}\n"
+pub const sample_rejects = """
   row,line,reason,text
   2,4,"id: expected a 64-bit integer","x,bad"
   3,5,"a quote in a cell that doesn't start with one","3,5"" nail"
 
   """
 
-fn with_input(contents: [u8], scene: fn()) {
+pub fn with_input(contents: [u8], scene: fn()) {
   default_rules = rules_json()
   files = [("in.csv", contents), ("rules.json", default_rules.bytes)]
   scenarios.run(main, autostart: false, files: files, scene)
 }
 
-fn ended(exit_code: Int, message: Str) -> CommandResult {
+pub fn ended(exit_code: Int, message: Str) -> CommandResult {
   CommandResult { exit_code, stderr: "convert-rows: {message}\n" }
 }
 
@@ -54,21 +53,21 @@ fn finished_with_warning(counts: Str) -> CommandResult {
 }
 
 // An entry of rejects.csv, without its line ending.
-fn reject(row: Int, line: Int, reason: Str, text: Str) -> Text {
+pub fn reject(row: Int, line: Int, reason: Str, text: Str) -> Text {
   "{row},{line},\"{reason}\",\"{text.replace(`"`, `""`)}\""
 }
 
 fn as_lines(lines: [Text]) -> Text { lines.map(line => "{line}\n").join("") }
 
-fn expect_records(records: [Text], folder: Str = "job") {
+pub fn expect_records(records: [Text], folder: Str = "job") {
   expect read_file("{folder}/records.jsonl") == as_lines(records)
 }
 
-fn expect_rejects(rejects: [Text]) {
+pub fn expect_rejects(rejects: [Text]) {
   expect read_file("job/rejects.csv") == "row,line,reason,text\n" + as_lines(rejects)
 }
 
-fn expect_sample_output() {
+pub fn expect_sample_output() {
   expect read_file("job/records.jsonl") == sample_records
   expect read_file("job/rejects.csv") == sample_rejects
 }
@@ -240,7 +239,7 @@ fn run_until(command: Str, is_reached: fn() -> Bool) -> HostProcess {
   process
 }
 
-fn kill_when(command: Str, is_reached: fn() -> Bool) {
+pub fn kill_when(command: Str, is_reached: fn() -> Bool) {
   _ = run_until(command, is_reached)
   kill()
   set_disk_fault(:ok)
@@ -283,7 +282,7 @@ fn job_files(folder: Str = "job") -> List<Text?> {
 }
 
 // Leaves the sample's job as a kill might, with bytes past its checkpoint in both outputs.
-fn leave_interrupted_job() {
+pub fn leave_interrupted_job() {
   expect run_command(convert).exit_code == 0
   main_host().run_function(() => {
     folder = io.Folder.open_to_edit("job")
@@ -296,34 +295,11 @@ fn leave_interrupted_job() {
 }
 
 // The run is refused, and changes none of the job's files.
-fn expect_refusal(reason: Str, command: Str = convert) {
+pub fn expect_refusal(reason: Str, command: Str = convert) {
   before = job_files()
   expect run_command(command)
     == ended(4, "can't resume: {reason}. To start over, use a new job folder")
   expect job_files() == before
-}
-
-test "resuming is refused if any rule changed" with scenarios {
-  changed = each(
-    rules_json().replace("integer", "decimal"),
-    rules_json().replace("note", "remark"),
-    rules_json(columns: [id_column, optional_note]),
-    rules_json(`"delimiter": ";"`),
-    rules_json(`"header": false`),
-    rules_json(`"trim": true`),
-    rules_json(`"source_field": "source"`),
-    rules_json(columns: [id_column, `{"name": "note", "type": "text", "null_words": ["last"]}`]),
-  )
-  with_input(sample, () => {
-    leave_interrupted_job()
-    write_file("rules.json", changed)
-    expect_refusal("the column rules changed")
-
-    // The same rules, laid out differently, are no change.
-    write_file("rules.json", json.pretty(rules_json().replace(" ", "")))
-    expect run_command(convert).exit_code == 0
-    expect_sample_output()
-  })
 }
 
 test "a limit below 0 starts no job" with scenarios {
@@ -332,29 +308,6 @@ test "a limit below 0 starts no job" with scenarios {
     result = run_command(convert)
     expect result.exit_code == 2 and result.stderr.contains(`the rules are invalid: "max_lines"`)
     expect read_file("job/checkpoint.json") is none
-  })
-}
-
-test "resuming is refused if the limit changed, but not if the default is written out"
-    with scenarios {
-  limits = [
-    ("", 1000),
-    (`"max_lines": 0`, 0),
-    (`"max_lines": 1000`, 1000),
-    (`"max_lines": 1001`, 1001),
-  ]
-  (first, first_limit) = each(limits)
-  (second, second_limit) = each(limits)
-  with_input(sample, () => {
-    set_rules(first)
-    leave_interrupted_job()
-    set_rules(second)
-    if first_limit == second_limit {
-      expect run_command(convert).exit_code == 0
-      expect_sample_output()
-    } else {
-      expect_refusal("the column rules changed")
-    }
   })
 }
 
@@ -390,81 +343,6 @@ test "a job from before there were limits has none, however often it's restarted
     }
 
     expect saved_rows() == 4 and written_records() == 2
-  })
-}
-
-test "resuming is refused if the input's size or time changed" with scenarios {
-  with_input(sample, () => {
-    leave_interrupted_job()
-    wait(1s)
-    write_file("in.csv", sample.replace("last", "LAST"))
-    expect_refusal("the input's modification time changed")
-    write_file("in.csv", sample + "\n")
-    expect_refusal("the input's size changed")
-  })
-}
-
-test "a finished or paused job is refused too, if its rules or its input changed" with scenarios {
-  (pause_after, exit_code) = each((0, 0), (1, 3))
-  (name, contents, reason) = each(
-    ("rules.json", rules_json().replace("integer", "decimal"), "the column rules changed"),
-    ("in.csv", sample + "\n", "the input's size changed"),
-    ("in.csv", sample, "the input's modification time changed"),
-  )
-  with_input(sample, () => {
-    expect run_command("{convert} --pause-after {pause_after}").exit_code == exit_code
-    wait(1s)
-    write_file(name, contents)
-    expect_refusal(reason)
-  })
-}
-
-test "resuming is refused if an output was cut, edited or removed" with scenarios {
-  (name, contents) = each(("records.jsonl", sample_records), ("rejects.csv", sample_rejects))
-  with_input(sample, () => {
-    leave_interrupted_job()
-    write_file("job/{name}", contents[..contents.size - 1])
-    expect_refusal("{name} is missing or was altered")
-    write_file("job/{name}", "my note\n{contents}")
-    expect_refusal("{name} is missing or was altered")
-    remove_file("job/{name}")
-    expect_refusal("{name} is missing or was altered")
-  })
-}
-
-test "a finished job isn't reported as finished once an output has grown" with scenarios {
-  (name, contents) = each(("records.jsonl", sample_records), ("rejects.csv", sample_rejects))
-  with_input(sample, () => {
-    expect run_command(convert).exit_code == 0
-    write_file("job/{name}", contents + contents)
-    expect_refusal("{name} is missing or was altered")
-  })
-}
-
-test "outputs with a damaged checkpoint, or none, aren't overwritten" with scenarios {
-  with_input(sample, () => {
-    leave_interrupted_job()
-    write_file("job/checkpoint.json", "\{}")
-    expect_refusal(`checkpoint.json is damaged: "state": is needed`)
-    remove_file("job/checkpoint.json")
-    expect_refusal("records.jsonl is there, but checkpoint.json isn't")
-    remove_file("job/records.jsonl")
-    expect_refusal("rejects.csv is there, but checkpoint.json isn't")
-  })
-}
-
-test "a checkpoint that was edited is refused, even if it still parses" with scenarios {
-  (from, to) = each(
-    (`"offset": 20`, `"offset": 12`),
-    (`"offset": 20,`, ""),
-    (`"paused"`, `"unfinished"`),
-    (`"paused"`, `"finished"`),
-    (`"rejects": 2`, `"rejects": 3`),
-  )
-  with_input(two_bad_runs, () => {
-    expect_pause("--pause-after 2", 3)
-    write_file("job/checkpoint.json", (read_file("job/checkpoint.json") else "").replace(from, to))
-    expect_refusal("checkpoint.json is damaged: its checksum doesn't match")
   })
 }
 
@@ -547,9 +425,9 @@ test "an output that grows after its last write stops the run" with scenarios {
   })
 }
 
-const two_bad_runs = "id,note\n1,a\nx,b\nx,c\n4,d\nx,e\nx,f\n7,g\n"
+pub const two_bad_runs = "id,note\n1,a\nx,b\nx,c\n4,d\nx,e\nx,f\n7,g\n"
 
-fn expect_pause(options: Str, row: Int) {
+pub fn expect_pause(options: Str, row: Int) {
   result = run_command("{convert} {options}")
   expect result.exit_code == 3 and result.stderr.ends_with("add --continue-after {row}\n")
 }
@@ -977,82 +855,6 @@ test "a setting that doesn't fit its column starts no job" with scenarios {
   })
 }
 
-const american_export = """
-  at,due
-  1/31/2027 22:00:00,20270131
-  31/1/2027 22:00:00,20270131
-  1/31/2027 22:00:00,1/31/2027
-  02/01/2027T10:00:00Z,\\N
-
-  """
-
-fn set_american_rules(date_format: Str = "M/D/YYYY") {
-  due_settings = `"date_format": "YYYYMMDD", "null_words": ["\\N", "00000000"]`
-  set_rules("\"date_format\": \"{date_format}\", \"assume_offset\": \"-05:00\"", [
-    `{"name": "at", "type": "timestamp"}`,
-    `{"name": "due", "type": "date", "optional": true, ` + due_settings + "}",
-  ])
-}
-
-fn reword_american_rules() {
-  set_rules(`"trim": false, "date_format": "YYYYMMDD"`, [
-    `{"name": "at", "type": "timestamp", "date_format": "M/D/YYYY", "assume_offset": "-05:00"}`,
-    `{"name": "due", "type": "date", "optional": true, "null_words": ["00000000", "\\N", "\\N"]}`,
-  ])
-}
-
-fn expect_american_output() {
-  expect_records([
-    `{"at":"2027-02-01T03:00:00Z","due":"2027-01-31"}`,
-    `{"at":"2027-02-01T10:00:00Z","due":null}`,
-  ])
-  expect_rejects([
-    reject(2, 3, "at: expected a timestamp (M/D/YYYY)", "31/1/2027 22:00:00,20270131"),
-    reject(3, 4, "due: expected a date (YYYYMMDD)", "1/31/2027 22:00:00,1/31/2027"),
-  ])
-}
-
-test "a job resumes only with settings that mean what its own do" with scenarios {
-  go_on = "{convert} --pause-after 2 --continue-after 3"
-  with_input(american_export, () => {
-    set_american_rules()
-    expect_pause("--pause-after 2", 3)
-
-    set_american_rules("D/M/YYYY")
-    expect_refusal("the column rules changed")
-    expect_refusal("the column rules changed", go_on)
-
-    reword_american_rules()
-    expect run_command(go_on) == ended(0, "finished: 4 rows, 2 records, 2 rejects")
-    expect_american_output()
-  })
-}
-
-test "no fault or edit to the rules makes one job read a column in two ways" with scenarios {
-  set_time_limit(120s)
-  command = "{convert} --checkpoint-every 9"
-  column = `{"name": "due", "type": "date"}`
-  readings = [("M/D/YYYY", "2027-01-02"), ("D/M/YYYY", "2027-02-01")]
-  with_input("due\n1/2/2027\n1/2/2027\n", () => {
-    for index, (format, _) in readings {
-      write_file("rules{index}.json", rules_json("\"date_format\": \"{format}\"", [column]))
-    }
-
-    simulate(() => for index in 0..2 { _ = run_command(command.replace(".json", "{index}.json")) })
-
-    var accepted = 0
-    for index, (_, date) in readings {
-      exit_code = run_command(command.replace(".json", "{index}.json")).exit_code
-      if exit_code == 4 { continue }
-      expect exit_code == 0
-      expect_records(List.filled(2, "\{\"due\":\"{date}\"}"))
-      accepted += 1
-    }
-
-    expect accepted == 1
-  })
-}
-
 test "a source_field that's a column's name starts no job" with scenarios {
   with_input("id,note\n1,a\n", () => {
     set_rules(`"source_field": "note"`, [id_column, optional_note])
@@ -1095,7 +897,7 @@ test "the input's name is never a null word" with scenarios {
   })
 }
 
-fn with_paused_source_job(scene: fn()) {
+pub fn with_paused_source_job(scene: fn()) {
   with_input("id\n1\nx\ny\n4\n", () => {
     set_rules(`"source_field": "source"`, [id_column])
     expect_pause("--pause-after 2", 3)
@@ -1103,7 +905,7 @@ fn with_paused_source_job(scene: fn()) {
   })
 }
 
-fn expect_source_job_finishes(path: Str) {
+pub fn expect_source_job_finishes(path: Str) {
   expect run_command("{convert.replace("in.csv", path)} --pause-after 2 --continue-after 3")
     == ended(0, "finished: 4 rows, 2 records, 2 rejects")
   expect_records([`{"id":1,"source":"in.csv"}`, `{"id":4,"source":"in.csv"}`])
@@ -1113,34 +915,10 @@ fn expect_source_job_finishes(path: Str) {
   ])
 }
 
-test "resuming is refused if the source_field was changed or removed" with scenarios {
-  with_paused_source_job(() => {
-    set_rules(each(`"source_field": "export"`, ""), [id_column])
-    expect_refusal("the column rules changed")
-    expect_refusal("the column rules changed", "{convert} --pause-after 2 --continue-after 3")
-
-    // The order of the keys is no change.
-    write_file("rules.json", "\{\"columns\": [{id_column}], \"source_field\": \"source\"}")
-    expect_source_job_finishes("in.csv")
-  })
-}
-
 test "a job keeps the name that it was begun with, if its input is renamed" with scenarios {
   with_paused_source_job(() => {
     main_host().run_function(() => io.rename("in.csv", "renamed.csv"))
     expect_source_job_finishes("renamed.csv")
-  })
-}
-
-test "a checkpoint whose source_name was edited or removed is refused" with scenarios {
-  (to, reason) = each(
-    (`"source_name": "on.csv",`, "its checksum doesn't match"),
-    ("", "it has only one of source_field and source_name"),
-  )
-  with_paused_source_job(() => {
-    saved = read_file("job/checkpoint.json") else panic("the job has run")
-    write_file("job/checkpoint.json", saved.replace(`"source_name": "in.csv",`, to))
-    expect_refusal("checkpoint.json is damaged: {reason}")
   })
 }
 
@@ -1191,7 +969,7 @@ test "no fault or renaming gives one job's records two names" with scenarios {
 }
 
 // Gives `path` these contents, and the modification time that in.csv has now.
-fn write_with_input_time(path: Str, contents: [u8]) {
+pub fn write_with_input_time(path: Str, contents: [u8]) {
   main_host().run_function(() => {
     stat = io.stat("in.csv") else panic("the test wrote it")
     file = io.open_to_write("./{path}", durable: false)
@@ -1200,62 +978,19 @@ fn write_with_input_time(path: Str, contents: [u8]) {
   })
 }
 
-const contents_changed = "the input's contents changed"
+pub const contents_changed = "the input's contents changed"
 
-test "a paused job doesn't go on with another export of the same size and time" with scenarios {
-  with_input("id\n1\nx\n3\n", () => {
-    set_rules(columns: [id_column])
-    write_with_input_time("tue.csv", "id\n7\n8\n9\n")
-    expect_pause("--pause-after 1", 2)
-    expect_refusal(contents_changed, "{convert.replace("in.csv", "tue.csv")} --continue-after 2")
-
-    expect run_command("{convert} --continue-after 2").exit_code == 0
-    expect_records([`{"id":1}`, `{"id":3}`])
-  })
-}
-
-const end_size = 64 << 10
+pub const end_size = 64 << 10
 
 // Its first row is bad, and its second takes it to this size.
-fn export_of_size(size: Int) -> List<u8> {
+pub fn export_of_size(size: Int) -> List<u8> {
   concat(["id,note\nx,a\n1,", "a".repeat(size - 15), "\n"])
 }
 
-fn with_byte_changed(contents: [u8], at: Int) -> List<u8> {
+pub fn with_byte_changed(contents: [u8], at: Int) -> List<u8> {
   var changed = copy contents
   changed[at] ^= 1
   changed
-}
-
-type ExportSize = Int where 16 <= it <= 3 * end_size
-
-test "a job in any state is refused if, and only if, a changed byte is in the first or last 64 KiB" (
-  any_size: ExportSize,
-  any_position: Size,
-) with scenarios {
-  set_time_limit(120s)
-  size = [any_size, end_size + 1, 2 * end_size, 2 * end_size + 1, 3 * end_size][Sim.below(5)]
-  export = export_of_size(size)
-  edges = [0, end_size - 1, end_size, size - end_size - 1, size - end_size, size - 1]
-  with_input(export, () => {
-    state = sim.one_of(checkpoint.State.all)
-    if state is :unfinished {
-      kill_when(convert, () => read_file("job/checkpoint.json") is not none)
-    } else {
-      result = run_command("{convert} --pause-after {if state is :paused { 1 } else { 0 }}")
-      expect result.exit_code == if state is :paused { 3 } else { 0 }
-    }
-
-    for at in [any_position % size] + edges.filter(edge => 0 <= edge < size) {
-      write_with_input_time("in.csv", with_byte_changed(export, at))
-      go_on = "{convert} --continue-after 1"
-      if at < end_size or at >= size - end_size {
-        expect_refusal(contents_changed, go_on)
-      } else {
-        expect run_command(go_on).exit_code == 0
-      }
-    }
-  })
 }
 
 test "a run doesn't finish if an end of its input changes under it, whatever the time says"
