@@ -1,7 +1,6 @@
 // These tests, and those in scenes/, run the real main on a simulated machine.
 import file_details
 import json
-import sim
 import server/scenarios {
   CommandResult, HostProcess, check_concurrent, kill, main_host, power_loss, read_file,
   read_file_bytes, run_command, set_disk_fault, start_command, wait_for, write_file,
@@ -9,9 +8,9 @@ import server/scenarios {
 import ./output
 
 pub const id_column = `{"name": "id", "type": "integer"}`
-const note_column = `{"name": "note", "type": "text"}`
+pub const note_column = `{"name": "note", "type": "text"}`
 pub const optional_note = `{"name": "note", "type": "text", "optional": true}`
-const id_and_note: List<Text> = [id_column, note_column]
+pub const id_and_note: List<Text> = [id_column, note_column]
 
 // `settings` is what stands beside the columns, as in `"trim": true`.
 pub fn rules_json(settings: Str = "", columns: [Text] = id_and_note) -> Text {
@@ -103,86 +102,6 @@ test "the first row is found after a byte-order mark, or a header of two lines" 
   })
 }
 
-test "a header that doesn't match the rules starts no job" with scenarios {
-  (header, reason) = each(
-    ("", "is missing"),
-    ("id;note\n", "has 1 column, where the rules have 2"),
-    ("note,id\n", `has "note" in column 1, where the rules have "id"`),
-    ("id,\"note\n", "has a quote that is never closed"),
-  )
-  with_input(header, () => {
-    expect run_command(convert) == ended(2, "the input's header {reason}")
-    expect read_file("job/records.jsonl") is none
-  })
-}
-
-fn wrong_name(shown: Str, position: Int, name: Str) -> CommandResult {
-  ended(
-    2,
-    "the input's header has \"{shown}\" in column {position}, where the rules have \"{name}\"",
-  )
-}
-
-test "a header's cell of 81 characters is shown as its first 80" with scenarios {
-  with_input("id,{"é".repeat(79)}ZQ\n1,ok\n", () => {
-    expect run_command(convert) == wrong_name("{"é".repeat(79)}Z...", 2, "note")
-  })
-}
-
-test "a stray quote in the header doesn't put the export in the message" with scenarios {
-  with_input("id,\"note\n" + "1,ok\n".repeat(1000) + "2,pipe 12\"\n", () => {
-    expect run_command(convert) == wrong_name(`note\x0a` + `1,ok\x0a`.repeat(15) + "...", 2, "note")
-  })
-}
-
-// One code point, as it's written in a quoted cell and as a message shows it.
-table Character | written: Str | shown: Str {
-  letter        | "a"          | "a"
-  accent        | "\u{301}"    | "\u{301}"
-  euro          | "€"          | "€"
-  clef          | "𝄞"          | "𝄞"
-  quote         | `""`         | `"`
-  line_feed     | "\n"         | `\x0a`
-}
-
-test "a wrong header's cell is shown whole up to 80 characters, and cut short after that" (
-  first: Character,
-  others: List<Character>,
-) with scenarios {
-  pattern = [first] + others
-  with_input(
-    "",
-    () => for size in [0, 1, 79, 80, 81, 84, 500] {
-      cell = List.filled_by(size, at => pattern[at % pattern.size])
-      written = cell.map(character => character.written).join("")
-      var shown = cell.first_items(80).map(character => character.shown).join("")
-      if size > 80 { shown += "..." }
-
-      write_file("in.csv", "\"{written}\",note\n")
-      expect run_command(convert) == wrong_name(shown, 1, "id")
-    },
-  )
-}
-
-test "bad rules and an input that can't be read are reported" with scenarios {
-  with_input(sample, () => {
-    expect run_command(convert.replace("in.csv", "x")) == ended(1, `"x": no such file or folder`)
-    expect run_command(convert.replace("in.csv", "/dev/null")).exit_code == 1
-    write_file("rules.json", "\{}")
-    expect run_command(convert) == ended(2, `the rules are invalid: "columns": is needed`)
-  })
-}
-
-test "an input that isn't a file is reported as what it is" with scenarios {
-  (path, reason) = each(
-    (".", "it's a folder"),
-    ("/dev/null", "it's a pipe, a socket or a device that can't be used here"),
-  )
-  with_input(sample, () => {
-    expect run_command(convert.replace("in.csv", path)) == ended(1, "\"{path}\": {reason}")
-  })
-}
-
 test "the output is the same wherever the blocks and checkpoints fall" with scenarios {
   size = each(1..sample.size)
   with_input(sample, () => {
@@ -224,7 +143,7 @@ test "kills, power cuts and disk faults don't change the output" with scenarios 
 }
 
 // Returns the number of rows that the checkpoint counts.
-fn saved_rows() -> Int {
+pub fn saved_rows() -> Int {
   source = read_file("job/checkpoint.json") else return 0
   json.decode<checkpoint.Checkpoint>(source).progress.rows()
 }
@@ -271,12 +190,6 @@ test "two runs at once act as if one ran after the other" with scenarios {
   })
 }
 
-test "a checkpoint interval has to be a size" with scenarios {
-  with_input(sample, () => {
-    expect run_command("{convert} --checkpoint-every {each("0", "x", "1000000T")}").exit_code == 2
-  })
-}
-
 fn job_files(folder: Str = "job") -> List<Text?> {
   ["checkpoint.json", "records.jsonl", "rejects.csv"].map(name => read_file("{folder}/{name}"))
 }
@@ -302,18 +215,9 @@ pub fn expect_refusal(reason: Str, command: Str = convert) {
   expect job_files() == before
 }
 
-test "a limit below 0 starts no job" with scenarios {
-  with_input("id,note\n1,ok\n", () => {
-    set_rules(`"max_lines": -1`)
-    result = run_command(convert)
-    expect result.exit_code == 2 and result.stderr.contains(`the rules are invalid: "max_lines"`)
-    expect read_file("job/checkpoint.json") is none
-  })
-}
-
 // Saves a job's first checkpoint as earlier releases did. It has a limit only if rules.json sets
 // one.
-fn begin_earlier_job() {
+pub fn begin_earlier_job() {
   main_host().run_function(() => {
     old_rules = rules.parse(io.read("rules.json"))
     opened = Input.open("in.csv", 64)
@@ -430,29 +334,6 @@ pub const two_bad_runs = "id,note\n1,a\nx,b\nx,c\n4,d\nx,e\nx,f\n7,g\n"
 pub fn expect_pause(options: Str, row: Int) {
   result = run_command("{convert} {options}")
   expect result.exit_code == 3 and result.stderr.ends_with("add --continue-after {row}\n")
-}
-
-test "an input or rules file that's also one of the outputs isn't trimmed" with scenarios {
-  given = each("in.csv", "rules.json")
-  output_name = each("records.jsonl", "rejects.csv")
-  is_linked = each(false, true)
-  with_input(sample, () => {
-    // This job stops before its second checkpoint, so a restart trims both outputs to nothing.
-    kill_when(convert, () => read_file("job/rejects.csv") is not none)
-
-    contents = read_file(given)
-    main_host().run_function(() => {
-      io.rename("./{given}", "job/{output_name}")
-      if is_linked {
-        file_details.make_symlink_below(io.Folder.open_to_edit("."), given, "job/{output_name}")
-      }
-    })
-
-    result =
-      run_command(if is_linked { convert } else { convert.replace(given, "job/{output_name}") })
-    expect read_file("job/{output_name}") == contents
-    expect result == ended(2, "the input and the rules can't be the job's own {output_name}")
-  })
 }
 
 test "a run of bad rows pauses the job until that pause is named" with scenarios {
@@ -761,13 +642,6 @@ test "cells are trimmed and null words are empty, but a reject keeps its text" w
   })
 }
 
-test "the header isn't trimmed" with scenarios {
-  with_input("id, note\n", () => {
-    set_rules(`"trim": true`)
-    expect run_command(convert) == wrong_name(" note", 2, "note")
-  })
-}
-
 test "a bad boolean's reason changes only if the words mean something else" with scenarios {
   (words, reason) = each(
     (`"true_words": ["1", "TRUE"]`, "true, false, 1 or 0"),
@@ -798,15 +672,6 @@ test "a grouped integer keeps its range, and a column's own settings win" with s
       reject(4, 5, "id: expected a 64-bit integer", "1.2345,b"),
       reject(5, 6, "code: is empty", "1,a"),
     ])
-  })
-}
-
-test "settings that clash in a column start no job" with scenarios {
-  with_input("id,amount\n1,1.234\n", () => {
-    set_rules(`"thousands": "."`, [id_column, `{"name": "amount", "type": "decimal"}`])
-    reason = `column "amount" has the same mark for thousands and decimal_mark`
-    expect run_command(convert) == ended(2, "the rules are invalid: {reason}")
-    expect read_file("job/checkpoint.json") is none
   })
 }
 
@@ -844,31 +709,6 @@ test "a German export is read as it's written, and no other form is guessed at" 
       reject(6, 7, "paid: expected a word for true or false", "6;1,5;01.02.2027;true"),
       reject(8, 9, "due: expected a date (DD.MM.YYYY)", "8;1,5;1.2.2027;wahr"),
     ])
-  })
-}
-
-test "a setting that doesn't fit its column starts no job" with scenarios {
-  with_input("id,due\n1,2027-01-31\n", () => {
-    set_rules(columns: [id_column, `{"name": "due", "type": "date", "assume_offset": "Z"}`])
-    reason = `column "due" has a setting that doesn't fit its type`
-    expect run_command(convert) == ended(2, "the rules are invalid: {reason}")
-  })
-}
-
-test "a source_field that's a column's name starts no job" with scenarios {
-  with_input("id,note\n1,a\n", () => {
-    set_rules(`"source_field": "note"`, [id_column, optional_note])
-    expect run_command(convert)
-      == ended(2, "the rules are invalid: source_field can't be a column's name")
-    expect read_file("job/checkpoint.json") is none
-  })
-}
-
-test "the header doesn't name the source_field" with scenarios {
-  with_input("id,source\n1,a\n", () => {
-    set_rules(`"source_field": "source"`, [id_column])
-    expect run_command(convert)
-      == ended(2, "the input's header has 2 columns, where the rules have 1")
   })
 }
 
@@ -1060,139 +900,6 @@ test "it's the last byte of a long export that decides the warning" with scenari
     expect run_command(convert) == ended(0, "finished: {counts}")
     write_file("in.csv", export[..export.size - 1])
     expect run_command("{convert}2") == finished_with_warning(counts)
-  })
-}
-
-const text_id_and_note: List<Text> = [`{"name": "id", "type": "text"}`, note_column]
-const repeats_header = "repeats the header"
-
-test "a second header is rejected, even if it's quoted or has a byte-order mark" with scenarios {
-  repeats = "id,note\n2,b\n\u{feff}id,note\r\n\"id\",\"note\"\n"
-  with_input("id,note\n1,a\n{repeats}ID,note\nid, note\nnote,id\n", () => {
-    set_rules(columns: text_id_and_note)
-    expect run_command(convert) == ended(0, "finished: 8 rows, 5 records, 3 rejects")
-    expect_rejects([
-      reject(2, 3, repeats_header, "id,note"),
-      reject(4, 5, repeats_header, "\u{feff}id,note"),
-      reject(5, 6, repeats_header, `"id","note"`),
-    ])
-  })
-}
-
-test "a second header that's bad for another reason keeps that one" with scenarios {
-  (columns, header, reason) = each(
-    (id_and_note, "id,note", "id: expected a 64-bit integer"),
-    (text_id_and_note, "id", "expected 2 cells, found 1"),
-    (text_id_and_note, "id,note,", "expected 2 cells, found 3"),
-    (text_id_and_note, "\u{feff}\"id\",note", "a quote in a cell that doesn't start with one"),
-  )
-  with_input("id,note\n1,a\n{header}\n2,b\n", () => {
-    set_rules(columns: columns)
-    expect run_command(convert) == ended(0, "finished: 3 rows, 2 records, 1 reject")
-    expect_rejects([reject(2, 3, reason, header)])
-  })
-}
-
-test "with no header, a row of the columns' names is a record" with scenarios {
-  with_input("id,note\n1,a\nid,note\n", () => {
-    set_rules(`"header": false`, text_id_and_note)
-    expect run_command(convert) == ended(0, "finished: 3 rows, 3 records, 0 rejects")
-  })
-}
-
-test "second headers count toward a pause" with scenarios {
-  with_input("id,note\n1,a\nid,note\nid,note\n2,b\n", () => {
-    set_rules(`"source_field": "source"`, text_id_and_note)
-    expect_pause("--pause-after 2", 3)
-    expect run_command("{convert} --pause-after 2 --continue-after 3")
-      == ended(0, "finished: 4 rows, 2 records, 2 rejects")
-    expect_records([
-      `{"id":"1","note":"a","source":"in.csv"}`,
-      `{"id":"2","note":"b","source":"in.csv"}`,
-    ])
-    expect_rejects([
-      reject(2, 3, repeats_header, "id,note"),
-      reject(3, 4, repeats_header, "id,note"),
-    ])
-  })
-}
-
-table NamePart | text: Str {
-  letter       | "a"
-  space        | " "
-  quote        | `"`
-  comma        | ","
-  line_feed    | "\n"
-  mark         | "\u{feff}"
-}
-
-// What a cell has in place of its column's name.
-type Likeness = same | marked | marked_twice | unmarked | padded | capitals | empty
-
-fn Likeness.of(self, name: Str) -> Text {
-  match self {
-    :same => name
-    :marked => "\u{feff}{name}"
-    :marked_twice => "\u{feff}\u{feff}{name}"
-    :unmarked => name.trim_prefix("\u{feff}")
-    :padded => " {name}"
-    :capitals => name.upper_ascii()
-    :empty => ""
-  }
-}
-
-fn written_cell(value: Str, is_quoted: Bool) -> Text {
-  if is_quoted or value.chars.any(char => char is '"' | ',' | '\n') {
-    "\"{value.replace(`"`, `""`)}\""
-  } else {
-    value
-  }
-}
-
-test "just the rows that repeat a new job's header are rejected, whatever its names and settings" (
-  first_name: List<NamePart>,
-  other_names: [List<NamePart>; 2],
-  is_trimmed: Bool,
-  are_names_null: Bool,
-  block_size: u8,
-) with scenarios {
-  var names = List<Text>()
-  for index, parts in [first_name] + other_names[..Sim.below(3)] {
-    names.push("{parts.map(part => part.text).join("")}n{index}")
-  }
-
-  (has_header, is_earlier_job) = each((true, false), (true, true), (false, false))
-  var input = names.map(name => written_cell(name, true)).join(",") + "\n"
-  var rejects = List<Text>(), row = 0
-  for changed in 0..names.size {
-    for likeness in Likeness.all {
-      var cells = copy names
-      cells[changed] = likeness.of(names[changed])
-      text = cells.map(cell => written_cell(cell, Sim.below(2) == 0)).join(",")
-      row += 1
-      is_repeat = cells == names or (changed == 0 and likeness is :marked)
-      if is_repeat and has_header and not is_earlier_job {
-        rejects.push(reject(row, input.count("\n") + 1, repeats_header, text))
-      }
-
-      input += text + sim.one_of(["\n", "\r\n"])
-    }
-  }
-
-  with_input(input, () => {
-    null_words = json.encode(if are_names_null { names } else { [] })
-    columns = names.map(name => optional_note.replace(`"note"`, json.quote(name)))
-    set_rules(
-      "\"header\": {has_header}, \"trim\": {is_trimmed}, \"null_words\": {null_words}",
-      columns,
-    )
-    if is_earlier_job { begin_earlier_job() }
-
-    // Each reject pauses the job, so the later ones are found by a job that has resumed.
-    options = "--checkpoint-every {Int(block_size) + 1} --pause-after 1"
-    while run_command("{convert} {options} --continue-after {saved_rows()}").exit_code == 3 {}
-    expect run_command(convert).exit_code == 0
-    expect_rejects(rejects)
   })
 }
 
