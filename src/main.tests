@@ -2,8 +2,8 @@
 import file_details
 import json
 import server/scenarios {
-  CommandResult, HostProcess, check_concurrent, kill, main_host, power_loss, read_file,
-  read_file_bytes, run_command, set_disk_fault, start_command, wait_for, write_file,
+  CommandResult, HostProcess, kill, main_host, read_file, read_file_bytes, run_command,
+  set_disk_fault, start_command, wait_for, write_file,
 }
 import ./output
 
@@ -47,7 +47,7 @@ pub fn ended(exit_code: Int, message: Str) -> CommandResult {
 const cut_warning =
   "convert-rows: warning: the input has no final line ending, so it may have been cut short\n"
 
-fn finished_with_warning(counts: Str) -> CommandResult {
+pub fn finished_with_warning(counts: Str) -> CommandResult {
   CommandResult { stderr: "{cut_warning}convert-rows: finished: {counts}\n" }
 }
 
@@ -110,48 +110,16 @@ test "the output is the same wherever the blocks and checkpoints fall" with scen
   })
 }
 
-test "a finished job is left as it is" with scenarios {
-  with_input(sample, () => {
-    first = run_command(convert)
-    expect run_command(convert) == first
-    expect_sample_output()
-  })
-}
-
-test "a restart keeps what the checkpoint counts, and trims the rest" with scenarios {
-  with_input(sample, () => {
-    leave_interrupted_job()
-    expect run_command(convert) == finished_with_warning("4 rows, 2 records, 2 rejects")
-    expect_sample_output()
-  })
-}
-
-test "kills, power cuts and disk faults don't change the output" with scenarios {
-  set_time_limit(120s)
-  command = "{convert} --checkpoint-every {each(8, 20)}"
-  with_input(sample, () => {
-    simulate(
-      () => for _ in 0..2 {
-        if run_command(command).exit_code == 0 { expect_sample_output() }
-      }
-    )
-
-    expect run_command(command) == finished_with_warning("4 rows, 2 records, 2 rejects")
-    power_loss()
-    expect_sample_output()
-  })
-}
-
 // Returns the number of rows that the checkpoint counts.
 pub fn saved_rows() -> Int {
   source = read_file("job/checkpoint.json") else return 0
   json.decode<checkpoint.Checkpoint>(source).progress.rows()
 }
 
-fn written_records() -> Int { (read_file("job/records.jsonl") else "").count("\n") }
+pub fn written_records() -> Int { (read_file("job/records.jsonl") else "").count("\n") }
 
 // Starts a run on a disk that's slow enough for the test to step in once `is_reached` holds.
-fn run_until(command: Str, is_reached: fn() -> Bool) -> HostProcess {
+pub fn run_until(command: Str, is_reached: fn() -> Bool) -> HostProcess {
   set_disk_fault(:slow(1s))
   process = start_command(command)
   wait_for(5m, is_reached)
@@ -165,29 +133,10 @@ pub fn kill_when(command: Str, is_reached: fn() -> Bool) {
 }
 
 // The run that `run_until` started exits with 1, and its message has each of these words.
-fn expect_stop(process: HostProcess, words: [Str] = []) {
+pub fn expect_stop(process: HostProcess, words: [Str] = []) {
   expect process.wait_for_exit(5m) == 1
   for word in words { expect process.stderr().contains(word) }
   set_disk_fault(:ok)
-}
-
-test "a kill loses less than two intervals' work, early or late in a job" with scenarios {
-  interval = 100  // rows, of 4 bytes each
-  command = "{convert} --checkpoint-every {4 * interval}"
-  with_input("id,note\n" + "1,a\n".repeat(2000), () => {
-    for rows in [250, 1500, 1900] {
-      kill_when(command, () => written_records() >= rows)
-      expect written_records() - saved_rows() < 2 * interval
-    }
-
-    expect run_command(command) == ended(0, "finished: 2,000 rows, 2,000 records, 0 rejects")
-  })
-}
-
-test "two runs at once act as if one ran after the other" with scenarios {
-  with_input(sample, () => {
-    check_concurrent("{convert} --checkpoint-every 20", convert, busy: ["another run is working"])
-  })
 }
 
 fn job_files(folder: Str = "job") -> List<Text?> {
@@ -229,103 +178,6 @@ pub fn begin_earlier_job() {
       input: opened.stamp,
       rules: old_rules,
     }.save(io.Folder.open_or_create("job"))
-  })
-}
-
-test "a job from before there were limits has none, however often it's restarted" with scenarios {
-  long_row_and_bad_row = "1,\"{"\n".repeat(1000)}\"\nx,a\n"
-  with_input("id,note\n" + long_row_and_bad_row.repeat(2), () => {
-    begin_earlier_job()
-    for row in [0, 2, 4] {
-      set_rules(each("", `"max_lines": 0`))
-      result = run_command("{convert} --pause-after 1 --continue-after {row}")
-      expect result.exit_code == if row == 4 { 0 } else { 3 }
-      for limit in [1, 1000, 1001] {
-        set_rules("\"max_lines\": {limit}")
-        expect_refusal("the column rules changed")
-      }
-    }
-
-    expect saved_rows() == 4 and written_records() == 2
-  })
-}
-
-test "an input that changes during a run stops it before the next checkpoint" with scenarios {
-  with_input(sample, () => {
-    process = run_until("{convert} --checkpoint-every 8", () => written_records() > 0)
-    write_file("in.csv", sample.replace("last", "LAST"))
-    expect_stop(process, ["changed"])
-    expect_refusal("the input's modification time changed")
-  })
-}
-
-type Meddling = cut | rename | remove
-
-test "an output that's cut, renamed or removed during a run stops it" (meddling: Meddling)
-    with scenarios {
-  with_input(sample, () => {
-    process = run_until("{convert} --checkpoint-every 8", () => written_records() > 0)
-    main_host().run_function(() => match meddling {
-      :cut => io.open_to_write("job/rejects.csv", durable: false).resize(0)
-      :rename => io.rename("job/rejects.csv", "job/old.csv", durable: false)
-      :remove => io.remove("job/rejects.csv", durable: false)
-    })
-
-    expect_stop(process, [
-      "rejects.csv",
-      if meddling is :remove { "no such file" } else { "changed" },
-    ])
-  })
-}
-
-test "a run doesn't finish in a job folder that was moved aside" with scenarios {
-  with_input(sample, () => {
-    process = run_until("{convert} --checkpoint-every 8", () => written_records() > 0)
-    main_host().run_function(() => io.rename("job", "old", durable: false))
-    expect_stop(process, ["job", "changed"])
-  })
-}
-
-test "a run stops if any part of an output's path is moved or replaced, and can go on later"
-    with scenarios {
-  moved: Path = each("a", "a/b", "a/b/job", "a/b/job/records.jsonl", "a/b/job/rejects.csv")
-  is_replaced = each(false, true)
-  records_before = each(1, 5)
-  command = "in.csv --rules rules.json --job a/b/job --checkpoint-every 4"
-  with_input("id,note\n" + "1,a\n".repeat(8), () => {
-    process = run_until(
-      command,
-      () => (read_file("a/b/job/records.jsonl") else "").count("\n") >= records_before,
-    )
-    main_host().run_function(() => {
-      io.rename(moved, "aside", durable: false)
-      if is_replaced {
-        io.make_folders("a/b/job", durable: false)
-        _ = io.open_to_write("a/b/job/records.jsonl", durable: false)
-        _ = io.open_to_write("a/b/job/rejects.csv", durable: false)
-      }
-    })
-
-    expect_stop(process)
-
-    main_host().run_function(() => {
-      io.remove_tree(moved)
-      io.rename("aside", moved)
-    })
-
-    expect run_command(command).exit_code == 0
-    expect_records(List.filled(8, `{"id":1,"note":"a"}`), "a/b/job")
-  })
-}
-
-test "an output that grows after its last write stops the run" with scenarios {
-  with_input("id,note\n1,a\nx,b\nx,c\nx,d\n", () => {
-    process = run_until("{convert} --checkpoint-every 4", () => written_records() > 0)
-    main_host().run_function(() => io.open_to_write("job/records.jsonl", durable: false).add("1\n"))
-    expect_stop(process, ["records.jsonl", "changed"])
-
-    expect run_command(convert).exit_code == 0
-    expect_records([`{"id":1,"note":"a"}`])
   })
 }
 
@@ -831,34 +683,6 @@ pub fn with_byte_changed(contents: [u8], at: Int) -> List<u8> {
   var changed = copy contents
   changed[at] ^= 1
   changed
-}
-
-test "a run doesn't finish if an end of its input changes under it, whatever the time says"
-    with scenarios {
-  export = export_of_size(3 * end_size)
-  at = each(0, end_size - 1, 2 * end_size, export.size - 2)
-  with_input(export, () => {
-    process = run_until(convert, () => read_file("job/rejects.csv") is not none)
-    write_with_input_time("in.csv", with_byte_changed(export, at))
-    expect_stop(process, ["in.csv", "changed"])
-
-    expect_refusal(contents_changed)
-    write_with_input_time("in.csv", export)
-    expect run_command(convert) == ended(0, "finished: 2 rows, 1 record, 1 reject")
-    expect_records(["\{\"id\":1,\"note\":\"{"a".repeat(export.size - 15)}\"}"])
-  })
-}
-
-test "an earlier job never compares its input's contents" with scenarios {
-  with_input(two_bad_runs, () => {
-    set_rules(`"max_lines": 1000`)
-    begin_earlier_job()
-    expect_pause("--pause-after 2", 3)
-    write_with_input_time("in.csv", two_bad_runs.replace("7,g", "8,h"))
-    expect run_command("{convert} --continue-after 3").exit_code == 0
-    write_with_input_time("in.csv", two_bad_runs)
-    expect run_command(convert) == ended(0, "finished: 7 rows, 3 records, 4 rejects")
-  })
 }
 
 test "an export that was cut in its last cell gets a warning, on each run" with scenarios {
