@@ -139,7 +139,7 @@ pub fn expect_stop(process: HostProcess, words: [Str] = []) {
   set_disk_fault(:ok)
 }
 
-fn job_files(folder: Str = "job") -> List<Text?> {
+pub fn job_files(folder: Str = "job") -> List<Text?> {
   ["checkpoint.json", "records.jsonl", "rejects.csv"].map(name => read_file("{folder}/{name}"))
 }
 
@@ -188,162 +188,6 @@ pub fn expect_pause(options: Str, row: Int) {
   expect result.exit_code == 3 and result.stderr.ends_with("add --continue-after {row}\n")
 }
 
-test "a run of bad rows pauses the job until that pause is named" with scenarios {
-  with_input(two_bad_runs, () => {
-    counts = "3 rows, 1 record, 2 rejects"
-    advice = "See the end of rejects.csv. To go on, add --continue-after 3"
-    expect run_command("{convert} --pause-after 2")
-      == ended(3, "paused by a run of bad rows: {counts}. {advice}")
-    expect (read_file("job/rejects.csv") else "").ends_with("\"x,c\"\n")
-
-    at_pause = job_files()
-    expect_pause(
-      each("--pause-after 2", "--pause-after 0", "--continue-after 2", "--continue-after 4"),
-      3,
-    )
-    expect job_files() == at_pause
-
-    for _ in 0..2 { expect_pause("--pause-after 2 --continue-after 3", 6) }
-    expect run_command("{convert} --pause-after 2 --continue-after 6").exit_code == 0
-
-    expect run_command("{convert}2 --pause-after 0").exit_code == 0
-    expect job_files() == job_files("job2")
-  })
-}
-
-test "by default, it takes 100 bad rows to pause a job" with scenarios {
-  with_input("id,note\n" + "x\n".repeat(99) + "1,a\n" + "x\n".repeat(101), () => {
-    expect_pause("", 200)
-  })
-}
-
-test "a pause that has been inspected doesn't come back after a kill" with scenarios {
-  with_input(two_bad_runs, () => {
-    expect_pause("--pause-after 2", 3)
-    kill_when("{convert} --pause-after 2 --continue-after 3", () => written_records() == 2)
-    expect saved_rows() == 3
-    expect_pause("--pause-after 2", 6)
-  })
-}
-
-test "a quote that swallows the rest of the input pauses the job" with scenarios {
-  rest = "2,\"a\n" + "3,b\n".repeat(99)
-  with_input("id,note\n1,a\n{rest}", () => {
-    expect_pause("--checkpoint-every 64", 2)
-    expect run_command("{convert} --continue-after 2")
-      == ended(0, "finished: 2 rows, 1 record, 1 reject")
-    expect_rejects([reject(2, 3, "a quote that is never closed", rest)])
-  })
-}
-
-test "a run of lines that end with carriage returns pauses the job" with scenarios {
-  with_input("id,note\n1,a\n" + "2,b\r".repeat(1000) + "\n3,c\n", () => expect_pause("", 2))
-}
-
-const too_many_lines = "more lines than max_lines allows"
-const joined_rows = "2,\"Fragile\n" + "9,ok\n".repeat(999) + "1002,pipe 12\""
-
-test "two stray quotes that join 1,001 lines make a reject and a pause" with scenarios {
-  with_input("id,note\n1,ok\n{joined_rows}\n1003,ok\n", () => {
-    expect_pause(each("", "--checkpoint-every 1K"), 2)
-    set_rules(`"max_lines": 1000`)
-    expect run_command("{convert} --continue-after 2")
-      == ended(0, "finished: 3 rows, 2 records, 1 reject")
-    expect_records([`{"id":1,"note":"ok"}`, `{"id":1003,"note":"ok"}`])
-    expect_rejects([reject(2, 3, too_many_lines, joined_rows)])
-
-    set_rules(each(`"max_lines": 1001`, `"max_lines": 0`))
-    expect_refusal("the column rules changed")
-    expect run_command("{convert}2") == ended(0, "finished: 3 rows, 3 records, 0 rejects")
-  })
-}
-
-test "a row over the limit gets only that reason, and its line ending isn't counted"
-    with scenarios {
-  (second, last) = ("x,\"a\nb\nc\",extra", "4,\"a\nb\nc\"")
-  with_input("id,note\r\n1,\"a\r\nb\"\r\n{second}\n3,ok\n{last}", () => {
-    set_rules(`"max_lines": 2`)
-    expect run_command(convert) == finished_with_warning("4 rows, 2 records, 2 rejects")
-    expect_records([`{"id":1,"note":"a\r\nb"}`, `{"id":3,"note":"ok"}`])
-    expect_rejects([reject(2, 4, too_many_lines, second), reject(4, 8, too_many_lines, last)])
-  })
-}
-
-test "a quote escaped with a backslash closes its cell, so the cell's next line is a row"
-    with scenarios {
-  with_input("id,note\n1,\"a 5\\\" pipe\n99,inner\nend\"\n", () => {
-    expect run_command(convert) == ended(0, "finished: 3 rows, 1 record, 2 rejects")
-    expect_records([`{"id":99,"note":"inner"}`])
-  })
-}
-
-test "the limit doesn't apply to the header" with scenarios {
-  with_input("\"a\nb\"\nx\n", () => {
-    set_rules(`"max_lines": 1`, [`{"name": "a\nb", "type": "text"}`])
-    expect run_command(convert) == ended(0, "finished: 1 row, 1 record, 0 rejects")
-  })
-}
-
-// Ways to lose a run of good lines: what comes before them, their line ending, and what follows.
-// Two stray quotes that make sound CSV depend on max_lines, and have their own tests.
-table Damage            | before: Str | ending: Str | after: Str {
-  open_quote_lf         | "\""        | "\n"        | ""
-  open_quote_crlf       | "\""        | "\r\n"      | ""
-  open_quote_cr         | "\""        | "\r"        | ""
-  misplaced_quotes_lf   | "\""        | "\n"        | "\"x"
-  misplaced_quotes_crlf | "\""        | "\r\n"      | "\"x"
-  misplaced_quotes_cr   | "\""        | "\r"        | "\"x"
-  lone_cr               | ""          | "\r"        | "x"
-  extra_cell_lf         | ""          | ",\n"       | ""
-  extra_cell_crlf       | ""          | ",\r\n"     | ""
-}
-
-test "a job pauses if enough lines in a run are lost, however few rejects they make" (
-  damage: Damage,
-  lines: u8,
-  pause_after: u8,
-  block_size: u8,
-) with scenarios {
-  (lost, limit) = (Int(lines) % 8 + 1, Int(pause_after) % 8 + 1)
-  run_of_lines = "2,b{damage.ending}".repeat(lost)
-  with_input("id,note\n1,a\n{damage.before}{run_of_lines}{damage.after}", () => {
-    result = run_command("{convert} --checkpoint-every {Int(block_size) + 1} --pause-after {limit}")
-    expect written_records() == 1
-    expect result.exit_code == if lost >= limit { 3 } else { 0 }
-  })
-}
-
-// Returns whether the run got as far as its pause.
-fn expect_pause_or_fault(options: Str, row: Int) -> ignorable Bool {
-  result = run_command("{convert} {options}")
-  expect result.exit_code != 0
-  if result.exit_code == 3 {
-    expect result.stderr.ends_with("add --continue-after {row}\n")
-  }
-
-  result.exit_code == 3
-}
-
-test "no fault skips a pause or moves it" with scenarios {
-  set_time_limit(120s)
-  options = "--checkpoint-every 4 --pause-after 2"
-  with_input(two_bad_runs, () => {
-    simulate(() => {
-      expect_pause_or_fault(options, 3)
-      if expect_pause_or_fault(options, 3) {
-        expect_pause_or_fault("{options} --continue-after 3", 6)
-      }
-    })
-
-    // Leave to go on counts only once the job has paused, and the faults may have prevented that.
-    expect run_command("{convert} {options}").exit_code == 3
-    expect_pause("{options} --continue-after 3", 6)
-    expect run_command("{convert} {options} --continue-after 6").exit_code == 0
-    expect run_command("{convert}2").exit_code == 0
-    expect job_files() == job_files("job2")
-  })
-}
-
 // Rows whose fate is known by construction, so that the model needs no parser.
 table Row      | text: Str         | note_json: Str? | reason: Str? {
   plain        | "7,a"             | `"a"`           | none
@@ -386,77 +230,7 @@ test "every row comes out once, in order, wherever the job stops" (
   })
 }
 
-table NotePart | text: Str {
-  letter       | "a"
-  quote        | `""`
-  lf           | "\n"
-  cr           | "\r"
-  crlf         | "\r\n"
-}
-
-// What's around a quoted note, and why that row is rejected if there's no limit.
-table Frame   | before: Str | after: Str | reason: Str? {
-  good        | `7,"a`      | `"`        | none
-  bad_id      | `x,"a`      | `"`        | "id: expected a 64-bit integer"
-  after_quote | `7,"a`      | `"b`       | "text after a cell's closing quote"
-  bare_cr     | "7\r,\"a"   | `"`        | "a carriage return with no line feed after it"
-}
-
-type Few = Int where 0 <= it <= 6
-
-test "just the rows over the limit are rejected for it, and they pause a job as broken ones do" (
-  rows: List<(Frame, List<NotePart>, Bool)>,
-  has_last_ending: Bool,
-  limit: Few,
-  pause_after: Few,
-  block_size: u8,
-) with scenarios {
-  var input = "id,note\n", rejects = List<Text>()
-  var records = 0, bad_run = 0, pauses = List<Int>()
-  for index, (frame, note, ends_with_cr) in rows {
-    text = frame.before + note.map(part => part.text).join("") + frame.after
-    var row = copy text
-    if has_last_ending or index < rows.size - 1 {
-      row += if ends_with_cr { "\r\n" } else { "\n" }
-    }
-
-    is_broken = frame is :after_quote | :bare_cr
-    is_too_long = limit != 0 and 1 + max(text.count("\n"), text.count("\r")) > limit
-    reason: Str? = if is_too_long and not is_broken { too_many_lines } else { frame.reason }
-    if reason is some(why) {
-      rejects.push(reject(index + 1, input.count("\n") + 1, why, text))
-      bad_run += if is_broken or is_too_long {
-        max(max(row.count("\n"), row.count("\r")), 1)
-      } else {
-        1
-      }
-    } else {
-      records += 1
-      bad_run = 0
-    }
-
-    if 0 < pause_after <= bad_run {
-      pauses.push(index + 1)
-      bad_run = 0
-    }
-
-    input += row
-  }
-
-  with_input(input, () => {
-    set_rules("\"max_lines\": {limit}")
-    options = "--checkpoint-every {Int(block_size) + 1} --pause-after {pause_after}"
-    var last_pause = 0
-    for row in pauses {
-      expect_pause("{options} --continue-after {last_pause}", row)
-      last_pause = row
-    }
-
-    expect run_command("{convert} {options} --continue-after {last_pause}").exit_code == 0
-    expect written_records() == records
-    expect_rejects(rejects)
-  })
-}
+pub type Few = Int where 0 <= it <= 6
 
 test "any bytes at all convert the same way in small blocks as in large" (
   bytes: List<u8>,
