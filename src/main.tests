@@ -44,7 +44,7 @@ pub fn ended(exit_code: Int, message: Str) -> CommandResult {
   CommandResult { exit_code, stderr: "convert-rows: {message}\n" }
 }
 
-const cut_warning =
+pub const cut_warning =
   "convert-rows: warning: the input has no final line ending, so it may have been cut short\n"
 
 pub fn finished_with_warning(counts: Str) -> CommandResult {
@@ -249,95 +249,6 @@ test "any bytes at all convert the same way in small blocks as in large" (
   })
 }
 
-test "cells are trimmed and null words are empty, but a reject keeps its text" with scenarios {
-  rows = " 1\t, NULL ,\"NULL\"\n-1,2,x\n3,\"NULL\",x\n4,null,x\n\" 5 \",-1,\"  \"\n6,1, \"x\"\n"
-  with_input("id,stock,note\n{rows}", () => {
-    set_rules(`"trim": true, "null_words": ["NULL", "-1"]`, [
-      id_column,
-      `{"name": "stock", "type": "integer", "optional": true}`,
-      optional_note,
-    ])
-    expect run_command(convert) == ended(0, "finished: 6 rows, 2 records, 4 rejects")
-    expect_records([`{"id":1,"stock":null,"note":"NULL"}`, `{"id":5,"stock":null,"note":null}`])
-    expect_rejects([
-      reject(2, 3, "id: is empty", "-1,2,x"),
-      reject(3, 4, "stock: expected a 64-bit integer", `3,"NULL",x`),
-      reject(4, 5, "stock: expected a 64-bit integer", "4,null,x"),
-      reject(6, 7, "a quote in a cell that doesn't start with one", `6,1, "x"`),
-    ])
-  })
-}
-
-test "a bad boolean's reason changes only if the words mean something else" with scenarios {
-  (words, reason) = each(
-    (`"true_words": ["1", "TRUE"]`, "true, false, 1 or 0"),
-    (`"true_words": ["1"]`, "a word for true or false"),
-    (`"false_words": ["f"]`, "a word for true or false"),
-  )
-  with_input("paid\n1\nx\n", () => {
-    set_rules(words, [`{"name": "paid", "type": "boolean"}`])
-    expect run_command(convert).exit_code == 0
-    expect_records([`{"paid":true}`])
-    expect_rejects([reject(2, 3, "paid: expected {reason}", "x")])
-  })
-}
-
-test "a grouped integer keeps its range, and a column's own settings win" with scenarios {
-  rows =
-    " -9.223.372.036.854.775.808 , a \n9.223.372.036.854.775.808,b\n1234.567,b\n1.2345,b\n1,a\n"
-  with_input("id,code\n{rows}", () => {
-    set_rules(`"trim": true, "thousands": ".", "null_words": ["NULL"], "assume_offset": "Z"`, [
-      id_column,
-      `{"name": "code", "type": "text", "trim": false, "null_words": ["a"]}`,
-    ])
-    expect run_command(convert) == ended(0, "finished: 5 rows, 1 record, 4 rejects")
-    expect_records([`{"id":-9223372036854775808,"code":" a "}`])
-    expect_rejects([
-      reject(2, 3, "id: expected a 64-bit integer", "9.223.372.036.854.775.808,b"),
-      reject(3, 4, "id: expected a 64-bit integer", "1234.567,b"),
-      reject(4, 5, "id: expected a 64-bit integer", "1.2345,b"),
-      reject(5, 6, "code: is empty", "1,a"),
-    ])
-  })
-}
-
-test "a German export is read as it's written, and no other form is guessed at" with scenarios {
-  export = """
-    id;amount;due;paid
-    1.000;1.234,50;31.01.2027;WAHR
-    2;12.50;31.01.2027;falsch
-    3;0.123;31.01.2027;falsch
-    4;1,5;2027-01-31;falsch
-    5;1,5;29.02.2027;falsch
-    6;1,5;01.02.2027;true
-    7;-1234,5;01.02.2027;Falsch
-    8;1,5;1.2.2027;wahr
-
-    """
-  with_input(export, () => {
-    marks = `"delimiter": ";", "thousands": ".", "decimal_mark": ",", "date_format": "DD.MM.YYYY"`
-    set_rules(marks + `, "true_words": ["wahr"], "false_words": ["falsch"]`, [
-      id_column,
-      `{"name": "amount", "type": "decimal"}`,
-      `{"name": "due", "type": "date"}`,
-      `{"name": "paid", "type": "boolean"}`,
-    ])
-    expect run_command(convert) == ended(0, "finished: 8 rows, 2 records, 6 rejects")
-    expect_records([
-      `{"id":1000,"amount":1234.50,"due":"2027-01-31","paid":true}`,
-      `{"id":7,"amount":-1234.5,"due":"2027-02-01","paid":false}`,
-    ])
-    expect_rejects([
-      reject(2, 3, "amount: expected a decimal number", "2;12.50;31.01.2027;falsch"),
-      reject(3, 4, "amount: expected a decimal number", "3;0.123;31.01.2027;falsch"),
-      reject(4, 5, "due: expected a date (DD.MM.YYYY)", "4;1,5;2027-01-31;falsch"),
-      reject(5, 6, "due: expected a date (DD.MM.YYYY)", "5;1,5;29.02.2027;falsch"),
-      reject(6, 7, "paid: expected a word for true or false", "6;1,5;01.02.2027;true"),
-      reject(8, 9, "due: expected a date (DD.MM.YYYY)", "8;1,5;1.2.2027;wahr"),
-    ])
-  })
-}
-
 test "each record ends with the input's name, without its folders" with scenarios {
   path = "exports/jan/orders-01.csv"
   with_input("", () => {
@@ -457,129 +368,4 @@ pub fn with_byte_changed(contents: [u8], at: Int) -> List<u8> {
   var changed = copy contents
   changed[at] ^= 1
   changed
-}
-
-test "an export that was cut in its last cell gets a warning, on each run" with scenarios {
-  with_input("id,amount\n1,100.00\n2,12", () => {
-    set_rules(columns: [id_column, `{"name": "amount", "type": "decimal"}`])
-    for _ in 0..2 {
-      expect run_command(convert) == finished_with_warning("2 rows, 2 records, 0 rejects")
-      expect_records([`{"id":1,"amount":100.00}`, `{"id":2,"amount":12}`])
-    }
-  })
-}
-
-test "wherever an export is cut, just the runs that finish warn, unless it ends with a line feed"
-    with scenarios {
-  export = concat([sample, "\r\n5,\"é\"\n", [0]])
-  cut = export[..each(0..=export.size)]
-  (has_header, is_earlier_job) = each((true, false), (false, false), (false, true))
-  with_input(cut, () => {
-    set_rules("\"header\": {has_header}")
-    if is_earlier_job { begin_earlier_job() }
-
-    // That's enough runs to get past each pause, and then to find the job finished.
-    for _ in 0..7 {
-      result = run_command("{convert} --pause-after 1 --continue-after {saved_rows()}")
-      must_warn = result.exit_code == 0 and cut.last() is some(byte) and byte != '\n'
-      expect result.stderr.starts_with(cut_warning) == must_warn
-      expect result.stderr.lines().size == if must_warn { 2 } else { 1 }
-    }
-
-    expect run_command(convert).exit_code == 0
-      or (has_header and cut.size < "\u{feff}id,note\r\n".size)
-  })
-}
-
-test "it's the last byte of a long export that decides the warning" with scenarios {
-  export = export_of_size(each(end_size, end_size + 1, 3 * end_size))
-  counts = "2 rows, 1 record, 1 reject"
-  with_input(export, () => {
-    expect run_command(convert) == ended(0, "finished: {counts}")
-    write_file("in.csv", export[..export.size - 1])
-    expect run_command("{convert}2") == finished_with_warning(counts)
-  })
-}
-
-const out_of_years = "until: is outside the years 0000 to 9999 in UTC"
-const not_a_timestamp = "until: expected an RFC 3339 timestamp"
-
-test "a timestamp whose only fault is its year in UTC is rejected for that" with scenarios {
-  export = """
-    until
-    9999-12-31 18:59:59
-    9999-12-31 19:00:00
-    9999-12-31T23:59:59-05:00
-    0000-01-01T00:30:00+01:00
-    9999-12-32 23:59:59
-    9999-12-31T23:59:59Z
-
-    """
-  with_input(export, () => {
-    set_rules(`"assume_offset": "-05:00"`, [`{"name": "until", "type": "timestamp"}`])
-    expect run_command(convert) == ended(0, "finished: 6 rows, 2 records, 4 rejects")
-    expect_records([`{"until":"9999-12-31T23:59:59Z"}`, `{"until":"9999-12-31T23:59:59Z"}`])
-    expect_rejects([
-      reject(2, 3, out_of_years, "9999-12-31 19:00:00"),
-      reject(3, 4, out_of_years, "9999-12-31T23:59:59-05:00"),
-      reject(4, 5, out_of_years, "0000-01-01T00:30:00+01:00"),
-      reject(5, 6, not_a_timestamp, "9999-12-32 23:59:59"),
-    ])
-  })
-}
-
-type MinuteOfDay = Int where 0 <= it < 24 * 60
-
-fn as_clock(minutes: Int) -> Text { "{(minutes / 60).zero_pad(2)}:{(minutes % 60).zero_pad(2)}" }
-
-test "a new job blames the year just when that's the only fault, whatever the column's settings" (
-  minute: MinuteOfDay,
-  offset_minutes: MinuteOfDay,
-  is_offset_assumed: Bool,
-  is_trimmed: Bool,
-  is_earlier_job: Bool,
-) with scenarios {
-  (format, wrong_form) = each(
-    ("YYYY-MM-DD", not_a_timestamp),
-    ("DD.MM.YYYY", "until: expected a timestamp (DD.MM.YYYY)"),
-  )
-  (year, month, day, sign, is_outside) = each(
-    ("0000", "01", "01", "+", minute < offset_minutes),
-    ("9999", "12", "31", "-", minute + offset_minutes >= 24 * 60),
-  )
-  date = format.replace("YYYY", year).replace("MM", month).replace("DD", day)
-  offset = sign + as_clock(offset_minutes)
-  ending = "{if is_offset_assumed { "" } else { offset[..] }}{if is_trimmed { " " } else { "" }}"
-  malformed = "{date} {as_clock(minute)}:61{ending}"
-  cell = malformed.replace(":61", ":00")
-  with_input("until\n{malformed}\n{cell}\n", () => {
-    assumed = if is_offset_assumed { offset[..] } else { "" }
-    set_rules(
-      "\"date_format\": \"{format}\", \"assume_offset\": \"{assumed}\", \"trim\": {is_trimmed}",
-      [`{"name": "until", "type": "timestamp"}`],
-    )
-    if is_earlier_job { begin_earlier_job() }
-    expect_pause("--pause-after 1", 1)
-    expect run_command("{convert} --continue-after 1").exit_code == 0
-
-    var rejects: List<Text> = [reject(1, 2, wrong_form, malformed)]
-    if is_outside {
-      rejects.push(reject(2, 3, if is_earlier_job { wrong_form } else { out_of_years }, cell))
-    }
-
-    expect_rejects(rejects)
-  })
-}
-
-test "a null word reads a placeholder that's out of range as null, unless it's quoted"
-    with scenarios {
-  placeholder = "9999-12-31T23:59:59-05:00"
-  with_input("until\n{placeholder}\n\"{placeholder}\"\n", () => {
-    set_rules("\"null_words\": [\"{placeholder}\"]", [
-      `{"name": "until", "type": "timestamp", "optional": true}`,
-    ])
-    expect run_command(convert).exit_code == 0
-    expect_records([`{"until":null}`])
-    expect_rejects([reject(2, 3, out_of_years, "\"{placeholder}\"")])
-  })
 }
