@@ -1,0 +1,91 @@
+// Converting an input's rows, wherever its blocks fall.
+import server/scenarios { read_file_bytes, run_command, write_file }
+import /src/main {
+  Row, convert, ended, expect_records, expect_rejects, expect_sample_output, finished_with_warning,
+  reject, sample, set_rules, with_input,
+}
+
+test "good rows go to one file and bad rows to another" with scenarios {
+  with_input(sample, () => {
+    expect run_command(convert) == finished_with_warning("4 rows, 2 records, 2 rejects")
+    expect_sample_output()
+  })
+}
+
+test "an input may have another delimiter, no header and no rows" with scenarios {
+  with_input("a,b\t1\n", () => {
+    set_rules(`"delimiter": "\t", "header": false`, [
+      `{"name": "a", "type": "text"}`,
+      `{"name": "b", "type": "boolean"}`,
+    ])
+    expect run_command(convert).exit_code == 0
+    expect_records([`{"a":"a,b","b":true}`])
+
+    write_file("in.csv", "")
+    expect run_command("{convert}2") == ended(0, "finished: 0 rows, 0 records, 0 rejects")
+    expect_records([], "job2")
+  })
+}
+
+test "the first row is found after a byte-order mark, or a header of two lines" with scenarios {
+  (start, has_header, line) = each(("\u{feff}", false, 1), ("\"a\nb\"\n", true, 3))
+  with_input("{start}x\n", () => {
+    set_rules("\"header\": {has_header}", [`{"name": "a\nb", "type": "integer"}`])
+    expect run_command(convert) == ended(0, "finished: 1 row, 0 records, 1 reject")
+    expect_rejects([reject(1, line, "a\nb: expected a 64-bit integer", "x")])
+  })
+}
+
+test "the output is the same wherever the blocks and checkpoints fall" with scenarios {
+  size = each(1..sample.size)
+  with_input(sample, () => {
+    expect run_command("{convert} --checkpoint-every {size}").exit_code == 0
+    expect_sample_output()
+  })
+}
+
+test "every row comes out once, in order, wherever the job stops" (
+  rows: List<(Row, Bool)>,
+  block_size: u8,
+  pause_after: u8,
+) with scenarios {
+  var input = "id,note\n", records = List<Text>(), rejects = List<Text>()
+  for index, (row, ends_with_cr) in rows {
+    if row.note_json is some(note) { records.push("\{\"id\":7,\"note\":{note}}") }
+    if row.reason is some(reason) {
+      rejects.push(reject(index + 1, input.count("\n") + 1, reason, row.text))
+    }
+
+    input += row.text + if ends_with_cr { "\r\n" } else { "\n" }
+  }
+
+  with_input(input, () => {
+    command = "{convert} --checkpoint-every {Int(block_size) + 1} --pause-after {pause_after % 4}"
+    var result = run_command(command)
+    while result.exit_code == 3 {
+      (_, some(row)) = result.stderr.trim().cut_last(' ') else panic("a pause names its row")
+      result = run_command("{command} --continue-after {row}")
+    }
+
+    expect result.exit_code == 0
+    expect_records(records)
+    expect_rejects(rejects)
+  })
+}
+
+test "any bytes at all convert the same way in small blocks as in large" (
+  bytes: List<u8>,
+  block_size: u8,
+) with scenarios {
+  symbols = concat(["7,,\"\"\n\n\r", [0, 0xc3, 0xa9]])
+  body = bytes.map(byte => symbols[Int(byte) % symbols.size])
+  with_input(concat(["id,note\n", body]), () => {
+    expect run_command(
+      "{convert} --pause-after 0 --checkpoint-every {block_size % 8 + 1}"
+    ).exit_code == 0
+    expect run_command("{convert}2 --pause-after 0").exit_code == 0
+    for name in ["records.jsonl", "rejects.csv", "checkpoint.json"] {
+      expect read_file_bytes("job/{name}") == read_file_bytes("job2/{name}")
+    }
+  })
+}
