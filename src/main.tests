@@ -5,7 +5,6 @@ import server/scenarios {
   CommandResult, HostProcess, kill, main_host, read_file, run_command, set_disk_fault,
   start_command, wait_for, write_file,
 }
-import ./output
 
 pub const convert = "in.csv --rules rules.json --job job"
 
@@ -132,55 +131,8 @@ pub fn expect_stop(process: HostProcess, words: [Str] = []) {
   set_disk_fault(:ok)
 }
 
-// Saves a job's first checkpoint as earlier releases did. It has a limit only if rules.json sets
-// one.
-pub fn begin_earlier_job() {
-  main_host().run_function(() => {
-    old_rules = rules.parse(io.read("rules.json"))
-    opened = Input.open("in.csv", 64)
-    checkpoint.Checkpoint {
-      state: :unfinished,
-      progress: opened.skip_header(old_rules),
-      records: output.empty,
-      rejects: output.empty,
-      input: opened.stamp,
-      rules: old_rules,
-    }.save(io.Folder.open_or_create("job"))
-  })
-}
-
-// Rows whose fate is known by construction, so that the model needs no parser.
-pub table Row  | text: Str         | note_json: Str? | reason: Str? {
-  plain        | "7,a"             | `"a"`           | none
-  many_lines   | "7,\"\n8,b\r\n\"" | `"\n8,b\r\n"`   | none
-  quotes       | `"7",""",é"""`    | `"\",é\""`      | none
-  blank        | ""                | none            | "expected 2 cells, found 1"
-  extra_cell   | "7,a,"            | none            | "expected 2 cells, found 3"
-  two_problems | "\"7\n\","        | none            | "id: expected a 64-bit integer; note: is empty"
-  bare_quote   | `7,a"`            | none            | "a quote in a cell that doesn't start with one"
-  after_quote  | "7,\"a\nb\"c"     | none            | "text after a cell's closing quote"
-  bare_cr      | "7,a\rb"          | none            | "a carriage return with no line feed after it"
-}
-
+// A drawn number that's small enough for an input to reach.
 pub type Few = Int where 0 <= it <= 6
-
-pub fn with_paused_source_job(scene: fn()) {
-  with_input("id\n1\nx\ny\n4\n", () => {
-    set_rules(`"source_field": "source"`, [id_column])
-    expect_pause("--pause-after 2", 3)
-    scene()
-  })
-}
-
-pub fn expect_source_job_finishes(path: Str) {
-  expect run_command("{convert.replace("in.csv", path)} --pause-after 2 --continue-after 3")
-    == ended(0, "finished: 4 rows, 2 records, 2 rejects")
-  expect_records([`{"id":1,"source":"in.csv"}`, `{"id":4,"source":"in.csv"}`])
-  expect_rejects([
-    reject(2, 3, "id: expected a 64-bit integer", "x"),
-    reject(3, 4, "id: expected a 64-bit integer", "y"),
-  ])
-}
 
 // Gives `path` these contents, and the modification time that in.csv has now.
 pub fn write_with_input_time(path: Str, contents: [u8]) {

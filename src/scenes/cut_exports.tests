@@ -1,9 +1,10 @@
 // The warning for an input that has no final line ending.
 import server/scenarios { run_command, write_file }
 import /src/main {
-  begin_earlier_job, convert, cut_warning, end_size, ended, expect_records, export_of_size,
-  finished_with_warning, id_column, reject, sample, saved_rows, set_rules, with_input,
+  convert, cut_warning, end_size, ended, expect_records, export_of_size, finished_with_warning,
+  id_column, reject, sample, saved_rows, set_rules, with_input,
 }
+import ./older_jobs { begin_earlier_job }
 
 test "an export that was cut in its last cell gets a warning, on each run" with scenarios {
   with_input("id,amount\n1,100.00\n2,12", () => {

@@ -3,9 +3,10 @@ import json
 import sim
 import server/scenarios { CommandResult, read_file, run_command, write_file }
 import /src/main {
-  begin_earlier_job, convert, ended, expect_pause, expect_records, expect_rejects, id_and_note,
-  id_column, note_column, optional_note, reject, saved_rows, set_rules, with_input,
+  convert, ended, expect_pause, expect_records, expect_rejects, id_and_note, id_column, note_column,
+  optional_note, reject, saved_rows, set_rules, with_input,
 }
+import ./older_jobs { begin_earlier_job }
 
 test "a header that doesn't match the rules starts no job" with scenarios {
   (header, reason) = each(

@@ -1,8 +1,30 @@
 // Jobs that an earlier release began.
-import server/scenarios { run_command }
+import io
+import server/scenarios { main_host, run_command }
+import /src/checkpoint
+import /src/input { Input }
 import /src/main {
-  begin_earlier_job, convert, ended, expect_pause, expect_refusal, saved_rows, set_rules,
-  two_bad_runs, with_input, write_with_input_time, written_records,
+  convert, ended, expect_pause, expect_refusal, saved_rows, set_rules, two_bad_runs, with_input,
+  write_with_input_time, written_records,
+}
+import /src/output
+import /src/rules
+
+// Saves a job's first checkpoint as earlier releases did. It has a limit only if rules.json sets
+// one.
+pub fn begin_earlier_job() {
+  main_host().run_function(() => {
+    old_rules = rules.parse(io.read("rules.json"))
+    opened = Input.open("in.csv", 64)
+    checkpoint.Checkpoint {
+      state: :unfinished,
+      progress: opened.skip_header(old_rules),
+      records: output.empty,
+      rejects: output.empty,
+      input: opened.stamp,
+      rules: old_rules,
+    }.save(io.Folder.open_or_create("job"))
+  })
 }
 
 test "a job from before there were limits has none, however often it's restarted" with scenarios {

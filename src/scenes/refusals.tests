@@ -6,11 +6,11 @@ import server/scenarios { read_file, remove_file, run_command, wait, write_file 
 import /src/checkpoint
 import /src/main {
   contents_changed, convert, end_size, ended, expect_pause, expect_records, expect_refusal,
-  expect_rejects, expect_sample_output, expect_source_job_finishes, export_of_size, id_column,
-  kill_when, leave_interrupted_job, optional_note, reject, rules_json, sample, sample_records,
-  sample_rejects, set_rules, two_bad_runs, with_byte_changed, with_input, with_paused_source_job,
-  write_with_input_time,
+  expect_rejects, expect_sample_output, export_of_size, id_column, kill_when, leave_interrupted_job,
+  optional_note, reject, rules_json, sample, sample_records, sample_rejects, set_rules,
+  two_bad_runs, with_byte_changed, with_input, write_with_input_time,
 }
+import ./source_field { expect_source_job_finishes, with_paused_source_job }
 
 test "resuming is refused if any rule changed" with scenarios {
   changed = each(

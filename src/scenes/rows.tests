@@ -1,7 +1,7 @@
 // Converting an input's rows, wherever its blocks fall.
 import server/scenarios { read_file_bytes, run_command, write_file }
 import /src/main {
-  Row, convert, ended, expect_records, expect_rejects, expect_sample_output, finished_with_warning,
+  convert, ended, expect_records, expect_rejects, expect_sample_output, finished_with_warning,
   reject, sample, set_rules, with_input,
 }
 
@@ -42,6 +42,19 @@ test "the output is the same wherever the blocks and checkpoints fall" with scen
     expect run_command("{convert} --checkpoint-every {size}").exit_code == 0
     expect_sample_output()
   })
+}
+
+// Rows whose fate is known by construction, so that the model needs no parser.
+pub table Row  | text: Str         | note_json: Str? | reason: Str? {
+  plain        | "7,a"             | `"a"`           | none
+  many_lines   | "7,\"\n8,b\r\n\"" | `"\n8,b\r\n"`   | none
+  quotes       | `"7",""",é"""`    | `"\",é\""`      | none
+  blank        | ""                | none            | "expected 2 cells, found 1"
+  extra_cell   | "7,a,"            | none            | "expected 2 cells, found 3"
+  two_problems | "\"7\n\","        | none            | "id: expected a 64-bit integer; note: is empty"
+  bare_quote   | `7,a"`            | none            | "a quote in a cell that doesn't start with one"
+  after_quote  | "7,\"a\nb\"c"     | none            | "text after a cell's closing quote"
+  bare_cr      | "7,a\rb"          | none            | "a carriage return with no line feed after it"
 }
 
 test "every row comes out once, in order, wherever the job stops" (

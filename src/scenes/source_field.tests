@@ -3,10 +3,11 @@ import io
 import json
 import server/scenarios { main_host, read_file, run_command, write_file }
 import /src/main {
-  Few, Row, convert, ended, expect_records, expect_rejects, expect_source_job_finishes, id_column,
-  optional_note, reject, rules_json, saved_rows, set_rules, with_input, with_paused_source_job,
+  Few, convert, ended, expect_pause, expect_records, expect_rejects, id_column, optional_note,
+  reject, rules_json, saved_rows, set_rules, with_input,
 }
 import /src/rules
+import ./rows { Row }
 
 test "each record ends with the input's name, without its folders" with scenarios {
   path = "exports/jan/orders-01.csv"
@@ -63,6 +64,24 @@ test "a source_field adds itself to each record, and changes no reject or pause"
       expect named.exit_code == 3
     }
   })
+}
+
+pub fn with_paused_source_job(scene: fn()) {
+  with_input("id\n1\nx\ny\n4\n", () => {
+    set_rules(`"source_field": "source"`, [id_column])
+    expect_pause("--pause-after 2", 3)
+    scene()
+  })
+}
+
+pub fn expect_source_job_finishes(path: Str) {
+  expect run_command("{convert.replace("in.csv", path)} --pause-after 2 --continue-after 3")
+    == ended(0, "finished: 4 rows, 2 records, 2 rejects")
+  expect_records([`{"id":1,"source":"in.csv"}`, `{"id":4,"source":"in.csv"}`])
+  expect_rejects([
+    reject(2, 3, "id: expected a 64-bit integer", "x"),
+    reject(3, 4, "id: expected a 64-bit integer", "y"),
+  ])
 }
 
 test "a job keeps the name that it was begun with, if its input is renamed" with scenarios {

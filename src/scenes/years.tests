@@ -1,9 +1,9 @@
 // Timestamps that are outside the years 0000 to 9999.
 import server/scenarios { run_command }
 import /src/main {
-  begin_earlier_job, convert, ended, expect_pause, expect_records, expect_rejects, reject,
-  set_rules, with_input,
+  convert, ended, expect_pause, expect_records, expect_rejects, reject, set_rules, with_input,
 }
+import ./older_jobs { begin_earlier_job }
 
 const out_of_years = "until: is outside the years 0000 to 9999 in UTC"
 const not_a_timestamp = "until: expected an RFC 3339 timestamp"
