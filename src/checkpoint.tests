@@ -20,14 +20,47 @@ fn load_from(contents: [u8]) -> Checkpoint? {
   load(io.Folder.open_to_read("job"))
 }
 
+// Saves the checkpoint, and returns its file without the spaces.
+fn saved_text(saved: Checkpoint) -> Text {
+  folder = io.Folder.open_to_edit("job")
+  saved.save(folder)
+  folder.read_text(file_name).words().list().join("")
+}
+
 // If this fails, a new release would refuse the jobs that are under way.
 test "the checkpoints of earlier releases are read, and get a checksum when they're saved" {
   saved = load_from(each(concat([fields, "}"]), with_checksum)) else panic("it's there")
   expect saved.state == :paused and saved.progress.offset == 20
+  expect saved_text(saved).bytes == with_checksum
+}
 
-  folder = io.Folder.open_to_edit("job")
-  saved.save(folder)
-  expect folder.read_text(file_name).words().list().join("").bytes == with_checksum
+// A finished job's checkpoint with each of the eight settings, in the parts that releases share.
+const through_input = concat([
+  `{"state":"finished",`,
+  `"progress":{"offset":13,"line_feeds":2,"records":0,"rejects":1,"bad_run":1},`,
+  `"records":{"size":0,"tail_checksum":0},"rejects":{"size":101,"tail_checksum":103063220},`,
+  `"input":{"size":13,"modified":"1799311651248167076"},`,
+])
+
+const styled_rules = concat([
+  `"rules":{"columns":[`,
+  `{"name":"n","type":"decimal","optional":false,"trim":true,"null_words":["-","NULL"],`,
+  `"thousands":".","decimal_mark":","},`,
+  `{"name":"b","type":"boolean","optional":true,"true_words":["y"],"false_words":["n"]},`,
+  `{"name":"at","type":"timestamp","optional":false,"date_format":"D.M.YYYY","assume_offset":"Z"}`,
+  `],"delimiter":",","header":true,"max_lines":0`,
+])
+
+test "the checkpoints of later releases are saved again just as they were written" {
+  digest = `"ends_digest":"a285a0c2237d312d97e24ddcbddec3db3fccb5ee156582fc56556193efc8fda2",`
+  source = `,"source_field":"source"},"source_name":"in.csv",`
+  written = each(
+    concat([through_input, styled_rules, `},"checksum":3838606582}`]),
+    concat([through_input, styled_rules, source, `"checksum":989390191}`]),
+    concat([through_input, digest, styled_rules, source, `"checksum":1448769987}`]),
+  )
+  saved = load_from(written) else panic("it's there")
+  expect saved_text(saved).bytes == written
 }
 
 test "no flipped bit or lost byte makes a checkpoint that's believed" {

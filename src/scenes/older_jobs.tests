@@ -1,6 +1,6 @@
 // Jobs that an earlier release began.
 import io
-import server/scenarios { main_host, run_command }
+import server/scenarios { main_host, run_command, write_file }
 import /src/checkpoint
 import /src/input { Input }
 import /src/main {
@@ -54,5 +54,37 @@ test "an earlier job never compares its input's contents" with scenarios {
     expect run_command("{convert} --continue-after 3").exit_code == 0
     write_with_input_time("in.csv", two_bad_runs)
     expect run_command(convert) == ended(0, "finished: 7 rows, 3 records, 4 rejects")
+  })
+}
+
+// A checkpoint of the first release, for an input of 12 bytes that was last changed in 2001.
+const first_release = """
+  \{"state": "unfinished",
+   "progress": \{"offset": 8, "line_feeds": 1, "records": 0, "rejects": 0, "bad_run": 0},
+   "records": \{"size": 0, "tail_checksum": 0}, "rejects": \{"size": 0, "tail_checksum": 0},
+   "input": \{"size": 12, "modified": "1000000000000000000"},
+   "rules": \{"columns": [\{"name": "id", "type": "integer", "optional": false},
+     \{"name": "note", "type": "text", "optional": false}], "delimiter": ",", "header": true}}
+  """
+
+test "a job of the first release is refused if its input's time changed" with scenarios {
+  with_input("id,note\n1,a\n", () => {
+    write_file("job/checkpoint.json", first_release)
+    expect_refusal("the input's modification time changed")
+  })
+}
+
+test "a setting that's edited into a checkpoint with no checksum matches no rules" with scenarios {
+  (key, setting) = each(
+    (`"header"`, `"trim": false`),
+    (`"header"`, `"trim": true`),
+    (`"optional"`, `"trim": false`),
+    (`"optional"`, `"null_words": ["b", "a"]`),
+    (`"optional"`, `"assume_offset": "Z"`),
+  )
+  with_input("id,note\n1,a\n", () => {
+    write_file("job/checkpoint.json", first_release.replace(key, "{setting}, {key}"))
+    set_rules(setting)
+    expect_refusal("the column rules changed")
   })
 }

@@ -1,8 +1,8 @@
 // Pausing at a run of bad rows, and going on.
-import server/scenarios { read_file, run_command }
+import server/scenarios { read_file, run_command, write_file }
 import /src/main {
-  convert, ended, expect_pause, expect_rejects, job_files, kill_when, reject, saved_rows,
-  two_bad_runs, with_input, written_records,
+  convert, ended, expect_pause, expect_refusal, expect_rejects, job_files, kill_when, reject,
+  saved_rows, two_bad_runs, with_input, written_records,
 }
 
 test "a run of bad rows pauses the job until that pause is named" with scenarios {
@@ -50,6 +50,21 @@ test "a quote that swallows the rest of the input pauses the job" with scenarios
     expect run_command("{convert} --continue-after 2")
       == ended(0, "finished: 2 rows, 1 record, 1 reject")
     expect_rejects([reject(2, 3, "a quote that is never closed", rest)])
+  })
+}
+
+test "an unclosed quote's pause holds until its own row is named, and the input is as it was"
+    with scenarios {
+  with_input("id,note\n1,a\n2,\"b\n3,c\n4,d\n", () => {
+    expect_pause("--pause-after 3 --checkpoint-every 4", 2)
+    expect_rejects([reject(2, 3, "a quote that is never closed", "2,\"b\n3,c\n4,d\n")])
+
+    at_pause = job_files()
+    expect_pause("--pause-after 0 --continue-after 1", 2)
+    expect job_files() == at_pause
+
+    write_file("in.csv", "id,note\n1,a\n2,b\n3,c\n4,d\n")
+    expect_refusal("the input's size changed", "{convert} --continue-after 2")
   })
 }
 

@@ -249,6 +249,13 @@ test "outputs with a damaged checkpoint, or none, aren't overwritten" with scena
   })
 }
 
+test "a new job doesn't overwrite records that were already in its folder" with scenarios {
+  with_input("id,note\n1,a\n", () => {
+    write_file("job/records.jsonl", `{"id":7,"note":"keep"}` + "\n")
+    expect_refusal("records.jsonl is there, but checkpoint.json isn't")
+  })
+}
+
 test "a checkpoint that was edited is refused, even if it still parses" with scenarios {
   (from, to) = each(
     (`"offset": 20`, `"offset": 12`),

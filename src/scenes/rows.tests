@@ -36,6 +36,31 @@ test "the first row is found after a byte-order mark, or a header of two lines" 
   })
 }
 
+test "floats, booleans and timestamps are written in one form, however they were given"
+    with scenarios {
+  export = """
+    ratio,paid,at
+    +1.5e3,TRUE,2016-12-31T23:59:60Z
+    1e999,1,2027-01-01T10:00:00Z
+    .5,0,2027-01-01 10:00:00+0530
+    1,yes,2027-01-01T10:00:00
+
+
+    """
+  with_input(export, () => {
+    set_rules(columns: [
+      `{"name": "ratio", "type": "float"}`,
+      `{"name": "paid", "type": "boolean"}`,
+      `{"name": "at", "type": "timestamp"}`,
+    ])
+    expect run_command(convert) == ended(0, "finished: 5 rows, 2 records, 3 rejects")
+    expect_records([
+      `{"ratio":1500,"paid":true,"at":"2017-01-01T00:00:00Z"}`,
+      `{"ratio":0.5,"paid":false,"at":"2027-01-01T04:30:00Z"}`,
+    ])
+  })
+}
+
 test "the output is the same wherever the blocks and checkpoints fall" with scenarios {
   size = each(1..sample.size)
   with_input(sample, () => {

@@ -3,7 +3,7 @@ import file_details
 import io
 import server/scenarios { main_host, read_file, run_command, write_file }
 import /src/main {
-  convert, ended, id_column, kill_when, optional_note, sample, set_rules, with_input,
+  convert, ended, id_column, job_files, kill_when, optional_note, sample, set_rules, with_input,
 }
 
 test "a checkpoint interval has to be a size" with scenarios {
@@ -51,6 +51,16 @@ test "an input or rules file that's also one of the outputs isn't trimmed" with 
       run_command(if is_linked { convert } else { convert.replace(given, "job/{output_name}") })
     expect read_file("job/{output_name}") == contents
     expect result == ended(2, "the input and the rules can't be the job's own {output_name}")
+  })
+}
+
+test "an input that has an output's path starts no job" with scenarios {
+  with_input("", () => {
+    write_file("job/rejects.csv", "id,note\n1,a\n")
+    before = job_files()
+    expect run_command(convert.replace("in.csv", "job/rejects.csv"))
+      == ended(2, "the input and the rules can't be the job's own rejects.csv")
+    expect job_files() == before
   })
 }
 
