@@ -1,6 +1,7 @@
 // Turns rows into records and rejects. It uses no files: what it writes for a row depends only on
 // the row and on what a checkpoint holds, which is why a resumed job writes the same bytes.
 import json
+import ./header
 import ./ledger { Entry, Fate, are_from, is_chain, position_of, records_of, rejects_of }
 import ./progress { Progress }
 import ./rejects
@@ -35,6 +36,7 @@ pub type Converter {
   keys: List<Text>,  // what comes before each column's value in a record
   source: Text?,     // what comes after the last column's value
   has_styles: Bool,  // If not, no cell has to look at its column's settings.
+  header_outline: header.Outline,
 }
   claim every key in @keys { key.bytes.count_of('\n') == 0 }
   claim @has_styles or every column in @rules.columns { column.style.value == Style {} }
@@ -67,7 +69,17 @@ pub fn Converter.new(
   })
 
   has_styles = rules.columns.any(column => column.style.value != Style {})
-  Converter { rules, source_name, is_earlier_job, pause_after, keys, source, has_styles }
+  header_outline = header.Outline(rules)
+  Converter {
+    rules,
+    source_name,
+    is_earlier_job,
+    pause_after,
+    keys,
+    source,
+    has_styles,
+    header_outline,
+  }
 }
 
 // Converts the rows that end within `block`, which starts at `progress.offset`. It stops at the
@@ -165,13 +177,12 @@ fn Converter.add_record(self, text: [u8], edit out: Text) -> Text? {
   }
 
   row = text.utf8() else return "not valid UTF-8"
-  var reasons = List<Text>(), repeats_header = @rules.has_header and not @is_earlier_job
+  var reasons = List<Text>()
   count = rows.each_cell(row, @rules.delimiter_byte(), (index, cell, is_quoted) => {
     invariant out.bytes.starts_with((old out).bytes)
     invariant out.bytes.count_of('\n') == (old out).bytes.count_of('\n')
 
     column = @rules.columns.get(index) else return
-    repeats_header = repeats_header and is_name(cell, column, index)
     out.add(@keys[index])
     outcome = if @has_styles {
       values.add_cell(edit out, column, cell, is_quoted)
@@ -189,12 +200,11 @@ fn Converter.add_record(self, text: [u8], edit out: Text) -> Text? {
   }
 
   if not reasons.is_empty() { return reasons.join("; ") }
-  if repeats_header { "repeats the header" } else { none }
+  if @is_second_header(row) { "repeats the header" } else { none }
 }
 
-// An export that was joined onto another may have brought its own byte-order mark.
-fn is_name(cell: Str, column: Column, index: Int) -> Bool {
-  cell == column.name or (index == 0 and cell.trim_prefix(rows.byte_order_mark) == column.name)
+fn Converter.is_second_header(self, row: Str) -> Bool {
+  @rules.has_header and not @is_earlier_job and header.is_repeated_by(row, @header_outline, @rules)
 }
 
 fn Converter.describe(self, column: Column, problem: values.Problem) -> Text {

@@ -1,11 +1,9 @@
-// Reads the input by offset, a block at a time.
+// The input file: what tells it from another export, and reading its blocks and rows by offset.
 import codec
 import io
 import sha256
 import system { FileTime }
-import ./progress { Progress }
-import ./rows { Delimiter, Scan, byte_order_mark }
-import ./rules { Rules }
+import ./rows { Delimiter, Scan }
 
 pub type BlockSize = Size where it >= 1
 
@@ -23,12 +21,9 @@ pub type Input {
   block_size: BlockSize,
 }
 
-pub data BadHeader { reason: Text }
-
 // The file goes on past its size, as those in /proc do, or one that's still being written.
 pub data WrongSize {}
 
-const max_shown_chars = 80
 const end_size = 64 << 10
 
 // The first 64 KiB and then the last. They overlap in a short input.
@@ -105,6 +100,10 @@ fn Input.read(self, at: Size, size: Size) -> List<u8> {
   @file.read_exact(at, size) else fail @file.error(:changed)
 }
 
+pub fn Input.starts_with(self, prefix: [u8]) -> Bool {
+  @read(0, min(prefix.size, @stamp.size)) == prefix
+}
+
 // Reads a block, or what there is of one before `end`.
 pub fn Input.read_block(self, at: Size, end: Size) -> List<u8> {
   claim if succeeds { result.size == min(@block_size, end - at) }
@@ -158,41 +157,4 @@ pub fn Input.read_row(self, at: Size, row: Scan, delimiter: Delimiter) -> List<u
   if again != row { fail @file.error(:changed) }
   bytes.truncate(row.text_size())
   bytes
-}
-
-// Checks the header, if there should be one, and returns the progress before the first row.
-pub fn Input.skip_header(self, rules: Rules) -> Progress {
-  has_mark = @read(0, min(byte_order_mark.size, @stamp.size)) == byte_order_mark.bytes
-  start = if has_mark { byte_order_mark.size } else { 0 }
-  if not rules.has_header { return Progress { offset: start } }
-  if start == @stamp.size { fail BadHeader { reason: "is missing" } }
-
-  row = @scan_row(start, rules.delimiter_byte())
-  if row.flaw is some(flaw) { fail BadHeader { reason: "has {flaw.message}" } }
-  check_names(@read_row(start, row, rules.delimiter_byte()), rules)
-  Progress { offset: start + row.size, line_feeds: row.line_feeds }
-}
-
-fn check_names(header: [u8], rules: Rules) {
-  text = header.utf8() else fail BadHeader { reason: "isn't valid UTF-8" }
-  var mismatch: Text? = none
-  count = rows.each_cell(text, rules.delimiter_byte(), (index, name, _) => {
-    if mismatch is none and rules.columns.get(index) is some(column) and column.name != name {
-      shown = shortened(name)
-      mismatch = "has \"{shown}\" in column {index + 1}, where the rules have \"{column.name}\""
-    }
-  })
-
-  if count != rules.columns.size {
-    fail BadHeader {
-      reason: "has {count.with_noun("column", "columns")}, where the rules have {rules.columns.size}",
-    }
-  }
-
-  if mismatch is some(reason) { fail BadHeader { reason } }
-}
-
-// A stray quote can put most of the input in one of the header's cells.
-fn shortened(cell: Str) -> Text {
-  if cell.char_count() > max_shown_chars { "{cell.first_chars(max_shown_chars)}..." } else { cell }
 }

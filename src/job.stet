@@ -5,6 +5,7 @@
 import io
 import ./checkpoint { Checkpoint, State }
 import ./converter { Batch, Converter }
+import ./header
 import ./input { Input }
 import ./ledger { Entry, Fate, are_from, is_chain, position_of, records_of, rejects_of }
 import ./output { Output }
@@ -42,11 +43,11 @@ type Job {
 // Whether this run has written one entry for each row that it has passed, and nothing else but a
 // new job's header.
 spec fn Job.is_in_step(self) -> Bool {
-  header: [u8] = if @rejects.kept() == 0 { rejects.header.bytes } else { [] }
+  first_line: [u8] = if @rejects.kept() == 0 { rejects.header.bytes } else { [] }
   is_chain(@entries, position_of(@start), position_of(@progress))
     and @progress.offset <= @input.stamp.size
     and @records.added == records_of(@entries)
-    and @rejects.added == header + rejects_of(@entries)
+    and @rejects.added == first_line + rejects_of(@entries)
 }
 
 // Whether those rows are the input's, if the input is `contents`.
@@ -244,7 +245,7 @@ fn begin(folder: io.Folder, input: Input, rules: Rules) -> Checkpoint {
 
   first = Checkpoint {
     state: :unfinished,
-    progress: input.skip_header(rules),
+    progress: header.skip(input, rules),
     records: output.empty,
     rejects: output.empty,
     input: input.stamp,

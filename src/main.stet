@@ -6,7 +6,8 @@ import json
 import settings
 import system
 import ./checkpoint { Change, Unreadable }
-import ./input { BadHeader, Input, WrongSize }
+import ./header { BadHeader }
+import ./input { Input, WrongSize }
 import ./job { Busy, OutputWithoutCheckpoint }
 import ./output { Altered }
 import ./progress { Progress }

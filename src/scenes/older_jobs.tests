@@ -2,6 +2,7 @@
 import io
 import server/scenarios { main_host, run_command, write_file }
 import /src/checkpoint
+import /src/header
 import /src/input { Input }
 import /src/main {
   convert, ended, expect_pause, expect_refusal, saved_rows, set_rules, two_bad_runs, with_input,
@@ -18,7 +19,7 @@ pub fn begin_earlier_job() {
     opened = Input.open("in.csv", 64)
     checkpoint.Checkpoint {
       state: :unfinished,
-      progress: opened.skip_header(old_rules),
+      progress: header.skip(opened, old_rules),
       records: output.empty,
       rejects: output.empty,
       input: opened.stamp,
