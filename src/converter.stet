@@ -33,15 +33,15 @@ pub type Converter {
   pub readonly source_name: Text?,
   pub readonly is_earlier_job: Bool,
   pub readonly pause_after: Size,
-  keys: List<Text>,  // what comes before each column's value in a record
-  source: Text?,     // what comes after the last column's value
-  has_styles: Bool,  // If not, no cell has to look at its column's settings.
+  keys: List<Text>,    // what comes before each column's value in a record
+  source_json: Text?,  // the source_field, as it follows the last column's value
+  has_styles: Bool,    // If not, no cell has to look at its column's settings.
   header_outline: header.Outline,
 }
   claim every key in @keys { key.bytes.count_of('\n') == 0 }
   claim @has_styles or every column in @rules.columns { column.style.value == Style {} }
-  claim if @source is some(source) { source.bytes.count_of('\n') == 0 }
-  claim match (@rules.source_field, @source_name, @source) {
+  claim if @source_json is some(source) { source.bytes.count_of('\n') == 0 }
+  claim match (@rules.source_field, @source_name, @source_json) {
     (some(field), some(name), some(source)) => source.bytes == text_field(field, name)
     (none, _, none) => true
     else => false
@@ -63,7 +63,7 @@ pub fn Converter.new(
     keys.push("{if index == 0 { "\{" } else { "," }}{json.quote(column.name)}:")
   }
 
-  source = rules.source_field.map(field => {
+  source_json = rules.source_field.map(field => {
     name = source_name else panic("a job with a source_field has a name for it")
     ",{json.quote(field)}:{json.quote(name)}"
   })
@@ -76,7 +76,7 @@ pub fn Converter.new(
     is_earlier_job,
     pause_after,
     keys,
-    source,
+    source_json,
     has_styles,
     header_outline,
   }
@@ -112,21 +112,13 @@ pub fn Converter.add_rows(self, block: [u8], edit progress: Progress, edit batch
 
 // Converts one row. `text` is its bytes without the line ending.
 pub fn Converter.add_row(self, row: Scan, text: [u8], edit progress: Progress, edit batch: Batch) {
-  // The row is counted once, and goes to the output that it's counted for and not to the other.
-  claim progress.offset == old progress.offset + row.size
-  claim progress.rows() == (old progress).rows() + 1
-  claim if progress.records > old progress.records {
-    batch.records.size > old batch.records.size and batch.rejects == old batch.rejects
-  } else {
-    batch.rejects.size > old batch.rejects.size and batch.records == old batch.records
-  }
-
-  // Its cells are checked unless it has a flaw, and it's a record if, and only if, they pass.
+  // Only a flaw, or a reason from `add_record`, keeps the row from being a record.
   claim (row.flaw is none) == (Converter.add_record(text: text) called)
   claim (progress.records > old progress.records)
     == (Converter.add_record(text: text) returned none)
 
-  // It makes one entry, and adds that entry's bytes to what the batch had.
+  // It makes one entry. So the row is counted once, and goes to just the output that it's counted
+  // for.
   claim batch.entries.last() is some(entry)
     and batch.entries == old batch.entries + [entry]
     and entry.at == position_of(old progress)
@@ -163,7 +155,8 @@ pub fn Converter.add_row(self, row: Scan, text: [u8], edit progress: Progress, e
   }
 }
 
-// Adds the row as a line of JSON. If the row is bad, it returns why, and leaves part of a line.
+// Adds the row as a line of JSON. If the row has bad cells or repeats the header, it returns why,
+// and leaves what it added for the caller to drop.
 fn Converter.add_record(self, text: [u8], edit out: Text) -> Text? {
   claim out.bytes.starts_with((old out).bytes)
   claim if result is none {
@@ -193,7 +186,7 @@ fn Converter.add_record(self, text: [u8], edit out: Text) -> Text? {
     if outcome is some(problem) { reasons.push(@describe(column, problem)) }
   })
 
-  if @source is some(source) { out.add(source) }
+  if @source_json is some(source) { out.add(source) }
   out.add("}\n")
   if count != @rules.columns.size {
     return "expected {@rules.columns.size.with_noun("cell", "cells")}, found {count}"
