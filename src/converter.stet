@@ -178,9 +178,9 @@ fn Converter.add_record(self, text: [u8], edit out: Text) -> Text? {
     column = @rules.columns.get(index) else return
     out.add(@keys[index])
     outcome = if @has_styles {
-      values.add_cell(edit out, column, cell, is_quoted)
+      values.add_styled_cell(edit out, column, cell, is_quoted)
     } else {
-      values.add_value(edit out, column, cell)
+      values.add_standard_cell(edit out, column, cell)
     }
 
     if outcome is some(problem) { reasons.push(@describe(column, problem)) }

@@ -46,9 +46,9 @@ spec fn is_same_value(kind: ColumnType, style: Style, value: [u8], standard: [u8
   }
 }
 
-// Adds the value of a cell that's written in its column's style to `out`. If the cell has a
+// Applies the column's settings to the cell, and adds its value to `out`. If the cell has a
 // problem, it adds nothing and returns that.
-pub fn add_cell(edit out: Text, column: Column, cell: Str, is_quoted: Bool) -> Problem? {
+pub fn add_styled_cell(edit out: Text, column: Column, cell: Str, is_quoted: Bool) -> Problem? {
   claim out.bytes.starts_with((old out).bytes)
   claim out.bytes.count_of('\n') == (old out).bytes.count_of('\n')
   claim if result is none {
@@ -61,8 +61,8 @@ pub fn add_cell(edit out: Text, column: Column, cell: Str, is_quoted: Bool) -> P
   }
 
   style = column.style.value
-  value = contents(style, cell, is_quoted)
-  if value.is_empty() { return add_value(edit out, column, value) }
+  value = apply_trim_and_null_words(style, cell, is_quoted)
+  if value.is_empty() { return add_standard_cell(edit out, column, value) }
 
   standard = match column.kind {
     :integer | :decimal | :float if style.has_marks() => {
@@ -74,14 +74,14 @@ pub fn add_cell(edit out: Text, column: Column, cell: Str, is_quoted: Bool) -> P
       format = style.date_format else dates.standard_format
       dates.standard_timestamp(value, format, style.assume_offset else "")
     }
-    else => return add_value(edit out, column, value)
+    else => return add_standard_cell(edit out, column, value)
   }
 
-  add_value(edit out, column, standard else return :wrong_type)
+  add_standard_cell(edit out, column, standard else return :wrong_type)
 }
 
 // Returns the cell as `trim` leaves it, or nothing if it's a word for null.
-fn contents(style: Style, cell: Str, is_quoted: Bool) -> Str {
+fn apply_trim_and_null_words(style: Style, cell: Str, is_quoted: Bool) -> Str {
   trimmed = if style.trim == true { cell.trim_chars(blanks) } else { cell }
   is_null = style.null_words is some(words) and not is_quoted and words.any(word => word == trimmed)
   if is_null { "" } else { trimmed }
@@ -134,9 +134,10 @@ spec fn is_as_described(kind: ColumnType, cell: Str) -> Bool {
   }
 }
 
-// Does the same as `add_cell` for a cell in the standard form, that of a column with no settings.
-// This and `parse_decimal` are inline because a call for each cell slows a whole job by about 5%.
-pub inline fn add_value(edit out: Text, column: Column, cell: Str) -> Problem? {
+// Does the same as `add_styled_cell` for a cell in the standard form, that of a column with no
+// settings. This and `parse_decimal` are inline because a call for each cell slows a whole job by
+// about 5%.
+pub inline fn add_standard_cell(edit out: Text, column: Column, cell: Str) -> Problem? {
   claim out.bytes.starts_with((old out).bytes)
   claim out.bytes.count_of('\n') == (old out).bytes.count_of('\n')
   claim if result is none {
@@ -211,7 +212,12 @@ fn is_digits(text: Str) -> Bool {
   not text.is_empty() and text.bytes.skip(0, digits) == text.size
 }
 
+// The default words are spelled out here, since searching their lists takes a job of booleans about
+// 20% more instructions. The claims keep the two in step.
 fn parse_boolean(cell: Str) -> Bool? {
+  claim (result is some(true)) == is_among(styles.default_true_words, cell)
+  claim (result is some(false)) == is_among(styles.default_false_words, cell)
+
   if cell == "1" or cell.bytes.equals_no_case_ascii("true") { return true }
   if cell == "0" or cell.bytes.equals_no_case_ascii("false") { return false }
   none

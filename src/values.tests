@@ -3,7 +3,7 @@ import format { Flat }
 // Returns the cell as JSON, or none if it has the wrong type.
 fn converted(kind: ColumnType, cell: Str) -> Text? {
   var out = ""
-  problem = add_value(edit out, Column { name: "a", kind }, cell)
+  problem = add_standard_cell(edit out, Column { name: "a", kind }, cell)
   if problem is none { return out }
   expect problem == :wrong_type and out == ""
   none
@@ -12,8 +12,8 @@ fn converted(kind: ColumnType, cell: Str) -> Text? {
 test "an empty cell is null if its column is optional, and otherwise missing" {
   kind = each(ColumnType.all)
   var out = ""
-  expect add_value(edit out, Column { name: "a", kind }, "") == :missing
-  expect add_value(edit out, Column { name: "a", kind, is_optional: true }, "") is none
+  expect add_standard_cell(edit out, Column { name: "a", kind }, "") == :missing
+  expect add_standard_cell(edit out, Column { name: "a", kind, is_optional: true }, "") is none
   expect out == "null"
 }
 
@@ -81,7 +81,7 @@ test "a timestamp has to be in the years 0000 to 9999 in UTC" {
   var out = ""
   column = Column { name: "a", kind: :timestamp, style: Flat(Style { assume_offset: "+05:30" }) }
   cell = each("9999-12-31T23:00:00-01", "9999-12-31T23:59:60Z", "0000-01-01 00:00:00")
-  expect add_cell(edit out, column, cell, false) == :year_out_of_range and out == ""
+  expect add_styled_cell(edit out, column, cell, false) == :year_out_of_range and out == ""
 }
 
 table Symbol | text: Str {
@@ -115,7 +115,7 @@ test "any text reads back from its JSON" (cell: Text) {
 fn styled(kind: ColumnType, style: Style, cell: Str, is_quoted: Bool = false) -> Text? {
   var out = ""
   column = Column { name: "a", kind, is_optional: true, style: Flat(style) }
-  problem = add_cell(edit out, column, cell, is_quoted)
+  problem = add_styled_cell(edit out, column, cell, is_quoted)
   if problem is none { return out }
   expect problem == :wrong_type and out == ""
   none
