@@ -86,7 +86,8 @@ test "a job from before there were styles has the default settings" {
   ])) else panic("it's there")
 
   source = `{"trim": false, "columns": [{"name": "id", "type": "integer", "thousands": ""}]}`
-  expect saved.find_change(rules.parse(source), saved.input, "any digest") is none
-  expect saved.find_change(rules.parse(source.replace("false", "true")), saved.input, "any digest")
+  kept = saved.terms
+  expect kept.find_change(rules.parse(source), kept.input, "any digest") is none
+  expect kept.find_change(rules.parse(source.replace("false", "true")), kept.input, "any digest")
     == :rules
 }

@@ -14,7 +14,6 @@ pub type Conversion {
   folder: io.Folder,
   folder_path: Path,
   input: Input,
-  ends_digest: Text?,  // as its checkpoints have it
   pub readonly converter: Converter,
   pub readonly records: Output,
   pub readonly rejects: Output,
@@ -35,30 +34,28 @@ pub spec fn Conversion.is_in_step(self) -> Bool {
 
 // Whether those rows are the input's, if the input is `contents`.
 spec fn Conversion.has_rows_of(self, contents: [u8]) -> Bool {
-  not @input.holds(contents) or are_from(@entries, contents, @converter.rules)
+  not @input.holds(contents) or are_from(@entries, contents, @converter.terms.rules)
 }
 
-// Takes up the job at `progress`. Call `trim_outputs` before converting.
+// Takes up the job from its checkpoint. Call `trim_outputs` before converting.
 pub fn Conversion.new(
   take folder: io.Folder,
   folder_path: Path,
   take input: Input,
-  ends_digest: Text?,
-  take converter: Converter,
   take records: Output,
   take rejects: Output,
-  progress: Progress,
+  saved: Checkpoint,
+  pause_after: Size,
 ) -> Conversion {
   Conversion {
     folder,
     folder_path,
     input,
-    ends_digest,
-    converter,
+    converter: Converter(saved.terms, pause_after),
     records,
     rejects,
-    progress,
-    start: proof_only(progress),
+    progress: saved.progress,
+    start: proof_only(saved.progress),
   }
 }
 
@@ -133,30 +130,24 @@ fn Conversion.save_checkpoint(self, state: State) -> Checkpoint {
   claim before Checkpoint.save(saved, _) {
     saved.state == state
       and saved.progress == @progress
-      and saved.input == @input.stamp
-      and saved.ends_digest == @ends_digest
-      and saved.rules == @converter.rules
-      and saved.source_name == @converter.source_name
+      and saved.terms == @converter.terms
       and saved.records.size == @records.size
       and saved.rejects.size == @rejects.size
       and (any io.File.sync(file) returned _ { file.name == @records.file.name })
       and (any io.File.sync(file) returned _ { file.name == @rejects.file.name })
       and Input.check_unchanged returned _
-      and (@ends_digest is none or Input.check_same_ends returned _)
+      and (saved.terms.ends_digest is none or Input.check_same_ends returned _)
   }
 
   @input.check_unchanged()
-  if @ends_digest is not none { @input.check_same_ends() }
+  if not @converter.terms.predates(:ends_check) { @input.check_same_ends() }
   @check_not_moved()
   next = Checkpoint {
     state,
     progress: @progress,
     records: @records.sync(@folder),
     rejects: @rejects.sync(@folder),
-    input: @input.stamp,
-    ends_digest: @ends_digest,
-    rules: @converter.rules,
-    source_name: @converter.source_name,
+    terms: @converter.terms,
   }
 
   next.save(@folder)
@@ -209,9 +200,9 @@ fn Conversion.convert_long_row(edit self, edit batch: Batch) {
   }
 
   start = @progress.offset
-  delimiter = @converter.rules.delimiter_byte()
+  delimiter = @converter.terms.rules.delimiter_byte()
   var row = @input.scan_row(start, delimiter)
-  row.apply_limit(@converter.rules.max_lines)
+  row.apply_limit(@converter.terms.rules.max_lines)
   if row.flaw is some(flaw) {
     @copy_reject(row, flaw.message, edit batch)
   } else {

@@ -6,8 +6,9 @@ import ./ledger { Entry, Fate, are_from, is_chain, position_of, records_of, reje
 import ./progress { Progress }
 import ./rejects
 import ./rows { Scan }
-import ./rules { Column, Rules }
+import ./rules { Column }
 import ./styles { Style }
+import ./terms { Terms }
 import ./values
 
 // Output that hasn't been written to its files yet.
@@ -29,9 +30,7 @@ pub spec fn Batch.covers(self, from: Progress, to: Progress) -> Bool {
 }
 
 pub type Converter {
-  pub readonly rules: Rules,
-  pub readonly source_name: Text?,
-  pub readonly is_earlier_job: Bool,
+  pub readonly terms: Terms,
   pub readonly pause_after: Size,
   keys: List<Text>,    // what comes before each column's value in a record
   source_json: Text?,  // the source_field, as it follows the last column's value
@@ -39,9 +38,9 @@ pub type Converter {
   header_outline: header.Outline,
 }
   claim every key in @keys { key.bytes.count_of('\n') == 0 }
-  claim @has_styles or every column in @rules.columns { column.style.value == Style {} }
+  claim @has_styles or every column in @terms.rules.columns { column.style.value == Style {} }
   claim if @source_json is some(source) { source.bytes.count_of('\n') == 0 }
-  claim match (@rules.source_field, @source_name, @source_json) {
+  claim match (@terms.rules.source_field, @terms.source_name, @source_json) {
     (some(field), some(name), some(source)) => source.bytes == text_field(field, name)
     (none, _, none) => true
     else => false
@@ -52,34 +51,21 @@ spec fn text_field(name: [u8], value: [u8]) -> [u8] {
   ",".bytes + json.quoted(name) + ":".bytes + json.quoted(value)
 }
 
-pub fn Converter.new(
-  rules: Rules,
-  source_name: Text?,
-  is_earlier_job: Bool,
-  pause_after: Size,
-) -> Converter {
+pub fn Converter.new(terms: Terms, pause_after: Size) -> Converter {
+  rules = terms.rules
   var keys = List<Text>()
   for index, column in rules.columns {
     keys.push("{if index == 0 { "\{" } else { "," }}{json.quote(column.name)}:")
   }
 
   source_json = rules.source_field.map(field => {
-    name = source_name else panic("a job with a source_field has a name for it")
+    name = terms.source_name else panic("a job with a source_field has a name for it")
     ",{json.quote(field)}:{json.quote(name)}"
   })
 
   has_styles = rules.columns.any(column => column.style.value != Style {})
   header_outline = header.Outline(rules)
-  Converter {
-    rules,
-    source_name,
-    is_earlier_job,
-    pause_after,
-    keys,
-    source_json,
-    has_styles,
-    header_outline,
-  }
+  Converter { terms, pause_after, keys, source_json, has_styles, header_outline }
 }
 
 // Converts the rows that end within `block`, which starts at `progress.offset`. It stops at the
@@ -90,7 +76,9 @@ pub fn Converter.add_rows(self, block: [u8], edit progress: Progress, edit batch
   claim old progress.offset <= progress.offset <= old progress.offset + block.size
   claim if progress.offset == old progress.offset { progress == old progress and batch.is_empty() }
   claim every input: List<u8> {
-    if appears_at(input, block, old progress.offset) { are_from(batch.entries, input, @rules) }
+    if appears_at(input, block, old progress.offset) {
+      are_from(batch.entries, input, @terms.rules)
+    }
   }
 
   var at = 0
@@ -98,13 +86,15 @@ pub fn Converter.add_rows(self, block: [u8], edit progress: Progress, edit batch
     invariant progress.offset == old progress.offset + at
     invariant batch.covers(old progress, progress)  // Each row so far has its one entry.
     invariant every input: List<u8> {
-      if appears_at(input, block, old progress.offset) { are_from(batch.entries, input, @rules) }
+      if appears_at(input, block, old progress.offset) {
+        are_from(batch.entries, input, @terms.rules)
+      }
     }
 
     var row = Scan {}
-    row.add(block[at..], @rules.delimiter_byte())
+    row.add(block[at..], @terms.rules.delimiter_byte())
     if not row.has_ended() { return }
-    row.apply_limit(@rules.max_lines)
+    row.apply_limit(@terms.rules.max_lines)
     @add_row(row, block[at..at + row.text_size()], edit progress, edit batch)
     at += row.size
   }
@@ -164,18 +154,18 @@ fn Converter.add_record(self, text: [u8], edit out: Text) -> Text? {
       and out.bytes.last() == some('\n')
   }
 
-  claim if result is none and @rules.source_field is some(field) {
-    @source_name is some(name)
+  claim if result is none and @terms.rules.source_field is some(field) {
+    @terms.source_name is some(name)
       and out.bytes[old out.size..].ends_with(text_field(field, name) + "}\n".bytes)
   }
 
   row = text.utf8() else return "not valid UTF-8"
   var reasons = List<Text>()
-  count = rows.each_cell(row, @rules.delimiter_byte(), (index, cell, is_quoted) => {
+  count = rows.each_cell(row, @terms.rules.delimiter_byte(), (index, cell, is_quoted) => {
     invariant out.bytes.starts_with((old out).bytes)
     invariant out.bytes.count_of('\n') == (old out).bytes.count_of('\n')
 
-    column = @rules.columns.get(index) else return
+    column = @terms.rules.columns.get(index) else return
     out.add(@keys[index])
     outcome = if @has_styles {
       values.add_styled_cell(edit out, column, cell, is_quoted)
@@ -188,8 +178,8 @@ fn Converter.add_record(self, text: [u8], edit out: Text) -> Text? {
 
   if @source_json is some(source) { out.add(source) }
   out.add("}\n")
-  if count != @rules.columns.size {
-    return "expected {@rules.columns.size.with_noun("cell", "cells")}, found {count}"
+  if count != @terms.rules.columns.size {
+    return "expected {@terms.rules.columns.size.with_noun("cell", "cells")}, found {count}"
   }
 
   if not reasons.is_empty() { return reasons.join("; ") }
@@ -197,13 +187,15 @@ fn Converter.add_record(self, text: [u8], edit out: Text) -> Text? {
 }
 
 fn Converter.is_second_header(self, row: Str) -> Bool {
-  @rules.has_header and not @is_earlier_job and header.is_repeated_by(row, @header_outline, @rules)
+  @terms.rules.has_header
+    and not @terms.predates(:second_header_check)
+    and header.is_repeated_by(row, @header_outline, @terms.rules)
 }
 
 fn Converter.describe(self, column: Column, problem: values.Problem) -> Text {
   match problem {
     :missing => "{column.name}: is empty"
-    :year_out_of_range if not @is_earlier_job => {
+    :year_out_of_range if not @terms.predates(:year_reason) => {
       "{column.name}: is outside the years 0000 to 9999 in UTC"
     }
     :wrong_type | :year_out_of_range => "{column.name}: expected {expected_form(column)}"

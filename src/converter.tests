@@ -1,3 +1,7 @@
+import system { FileTime }
+import ./input { Stamp }
+import ./rules { Rules }
+
 const people = Rules {
   columns: [
     Column { name: "id", kind: :integer },
@@ -8,7 +12,9 @@ const people = Rules {
 
 fn convert(block: [u8], pause_after: Size = 0) -> (Progress, Batch) {
   var progress = Progress {}, batch = Batch {}
-  Converter(people, none, false, pause_after).add_rows(block, edit progress, edit batch)
+  stamp = Stamp { size: block.size, modified: FileTime { seconds: 0, subsecond_nanos: 0 } }
+  job_terms = Terms { rules: people, input: stamp, ends_digest: "any digest", source_name: none }
+  Converter(job_terms, pause_after).add_rows(block, edit progress, edit batch)
   (progress, batch)
 }
 

@@ -5,11 +5,11 @@
 import io
 import ./checkpoint { Checkpoint }
 import ./conversion { Conversion }
-import ./converter { Converter }
 import ./header
 import ./input { Input }
 import ./output { Output }
 import ./rules { Rules }
+import ./terms { Terms }
 
 pub const records_name = "records.jsonl"
 pub const rejects_name = "rejects.csv"
@@ -28,8 +28,24 @@ pub data OutputWithoutCheckpoint { name: Text }
 spec fn found_no_other_job(rules: Rules, input: Input) -> Bool {
   checkpoint.load returned _
     and (every checkpoint.load(_) returned loaded {
-      if loaded is some(saved) { saved.is_for(rules, input.stamp, input.ends_digest) }
+      if loaded is some(saved) { saved.terms.are_for(rules, input.stamp, input.ends_digest) }
     })
+}
+
+// Whether these are the terms in the checkpoint that was found. If there was none, they have to be
+// those of a new job with these rules and this input.
+spec fn are_the_jobs(terms: Terms, rules: Rules, input: Input) -> Bool {
+  every checkpoint.load(_) returned loaded {
+    match loaded {
+      some(saved) => terms == saved.terms
+      none => {
+        terms.rules == Rules { ..rules, max_lines: rules.max_lines else 1000 }
+          and terms.input == input.stamp
+          and terms.ends_digest == input.ends_digest
+          and (rules.source_field is none or terms.source_name == input.name)
+      }
+    }
+  }
 }
 
 // Whether the job began at the checkpoint's position and in its run of bad rows, with both outputs
@@ -37,8 +53,6 @@ spec fn found_no_other_job(rules: Rules, input: Input) -> Bool {
 spec fn has_resumed_from(job: Conversion, saved: Checkpoint) -> Bool {
   job.start == saved.progress
     and (saved.state is :paused or job.progress.bad_run == saved.progress.bad_run)
-    and job.converter.rules == saved.rules
-    and job.converter.source_name == saved.source_name
     and job.records.kept() == saved.records.size
     and job.rejects.kept() == saved.rejects.size
     and (any io.File.resize(file, size) returned _ {
@@ -119,43 +133,9 @@ pub fn run(take input: Input, rules: Rules, folder_path: Path, settings: Setting
     }
   }
 
-  // A new job has the rules that were given, and a limit of 1000 lines if they set none.
-  claim before Conversion.convert(job, _) {
-    if checkpoint.load returned none {
-      job.converter.rules == Rules { ..rules, max_lines: rules.max_lines else 1000 }
-    }
-  }
-
-  // A new job's source_field holds the input's name.
-  claim before Conversion.convert(job, _) {
-    if checkpoint.load returned none and rules.source_field is not none {
-      job.converter.source_name == (old input).name
-    }
-  }
-
-  // No run gives a job another name, whatever its input is called now.
-  claim before Checkpoint.save(next, _) {
-    every checkpoint.load(_) returned loaded {
-      if loaded is some(saved) { next.source_name == saved.source_name }
-    }
-  }
-
-  // Each of a job's checkpoints has the ends of the input that it began with, unless it's from an
-  // earlier release.
-  claim before Checkpoint.save(next, _) {
-    every checkpoint.load(_) returned loaded {
-      match loaded {
-        some(saved) => next.ends_digest == saved.ends_digest
-        none => next.ends_digest == (old input).ends_digest
-      }
-    }
-  }
-
-  // Rows are converted as they were by an earlier release only if that began the job.
-  claim before Conversion.convert(job, _) {
-    job.converter.is_earlier_job
-      == any checkpoint.load(_) returned some(saved) { saved.ends_digest is none }
-  }
+  // A job is converted by the terms that it began with, and each of its checkpoints has them.
+  claim before Conversion.convert(job, _) { are_the_jobs(job.converter.terms, rules, old input) }
+  claim before Checkpoint.save(next, _) { are_the_jobs(next.terms, rules, old input) }
 
   // The end of a pause is saved before any more is converted.
   claim before Conversion.convert(_, _) {
@@ -169,7 +149,7 @@ pub fn run(take input: Input, rules: Rules, folder_path: Path, settings: Setting
   folder = io.Folder.open_or_create(folder_path)
   _lock = folder.lock(wait: 0s) catch io.Error { reason: :busy, .. } { fail Busy {} }
   saved = checkpoint.load(folder) else begin(folder, input, rules)
-  if saved.find_change(rules, input.stamp, input.ends_digest) is some(change) { fail change }
+  if saved.terms.find_change(rules, input.stamp, input.ends_digest) is some(change) { fail change }
 
   // The last run may have died before its checkpoint's name was durable.
   folder.sync()
@@ -184,11 +164,7 @@ pub fn run(take input: Input, rules: Rules, folder_path: Path, settings: Setting
 
   if not saved.may_go_on(settings.continue_after) { return saved }
 
-  converter =
-    Converter(saved.rules, saved.source_name, saved.is_earlier_job(), settings.pause_after)
-  var job = Conversion(
-    folder, folder_path, input, saved.ends_digest, converter, records, rejects, saved.progress,
-  )
+  var job = Conversion(folder, folder_path, input, records, rejects, saved, settings.pause_after)
   job.trim_outputs()
   if saved.state is :paused { job.end_pause() }
   job.convert(settings.checkpoint_every)
@@ -205,10 +181,7 @@ fn begin(folder: io.Folder, input: Input, rules: Rules) -> Checkpoint {
     progress: header.skip(input, rules),
     records: output.empty,
     rejects: output.empty,
-    input: input.stamp,
-    ends_digest: input.ends_digest,
-    rules: rules.for_new_job(),
-    source_name: if rules.source_field is none { none } else { input.name },
+    terms: Terms(rules, input),
   }
 
   first.save(folder)

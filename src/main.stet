@@ -5,13 +5,14 @@ import io
 import json
 import settings
 import system
-import ./checkpoint { Change, Unreadable }
+import ./checkpoint { Unreadable }
 import ./header { BadHeader }
 import ./input { Input, WrongSize }
 import ./job { Busy, OutputWithoutCheckpoint }
 import ./output { Altered }
 import ./progress { Progress }
 import ./rules { BadColumn }
+import ./terms { Change }
 
 // Converts delimited text to typed records. After an interruption, the same command resumes.
 data Options {

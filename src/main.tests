@@ -105,7 +105,8 @@ pub fn job_files(folder: Str = "job") -> List<Text?> {
 // Returns the number of rows that the checkpoint counts.
 pub fn saved_rows() -> Int {
   source = read_file("job/checkpoint.json") else return 0
-  json.decode<checkpoint.Checkpoint>(source).progress.rows()
+  saved = json.parse(source)
+  saved.at("progress").at("records").int() + saved.at("progress").at("rejects").int()
 }
 
 pub fn written_records() -> Int { (read_file("job/records.jsonl") else "").count("\n") }

@@ -4,7 +4,8 @@ import /src/main {
   convert, cut_warning, end_size, ended, expect_records, export_of_size, finished_with_warning,
   id_column, reject, sample, saved_rows, set_rules, with_input,
 }
-import ./older_jobs { begin_earlier_job }
+import /src/terms { Addition }
+import ./older_jobs { begin_job_before }
 
 test "an export that was cut in its last cell gets a warning, on each run" with scenarios {
   with_input("id,amount\n1,100.00\n2,12", () => {
@@ -20,10 +21,11 @@ test "wherever an export is cut, just the runs that finish warn, unless it ends 
     with scenarios {
   export = concat([sample, "\r\n5,\"é\"\n", [0]])
   cut = export[..each(0..=export.size)]
-  (has_header, is_earlier_job) = each((true, false), (false, false), (false, true))
+  jobs: List<(Bool, Addition?)> = [(true, none), (false, none), (false, :line_limit)]
+  (has_header, begun_before) = each(jobs)
   with_input(cut, () => {
     set_rules("\"header\": {has_header}")
-    if is_earlier_job { begin_earlier_job() }
+    if begun_before is some(addition) { begin_job_before(addition) }
 
     // That's enough runs to get past each pause, and then to find the job finished.
     for _ in 0..7 {

@@ -6,7 +6,8 @@ import /src/main {
   convert, ended, expect_pause, expect_records, expect_rejects, id_and_note, id_column, note_column,
   optional_note, reject, saved_rows, set_rules, with_input,
 }
-import ./older_jobs { begin_earlier_job }
+import /src/terms { Addition }
+import ./older_jobs { begin_job_before }
 
 test "a header that doesn't match the rules starts no job" with scenarios {
   (header, reason) = each(
@@ -182,7 +183,13 @@ test "just the rows that repeat a new job's header are rejected, whatever its na
     names.push("{parts.map(part => part.text).join("")}n{index}")
   }
 
-  (has_header, is_earlier_job) = each((true, false), (true, true), (false, false))
+  jobs: List<(Bool, Addition?)> = [
+    (true, none),
+    (true, :line_limit),
+    (true, :second_header_check),
+    (false, none),
+  ]
+  (has_header, begun_before) = each(jobs)
   var input = names.map(name => written_cell(name, true)).join(",") + "\n"
   var rejects = List<Text>(), row = 0
   for changed in 0..names.size {
@@ -192,7 +199,7 @@ test "just the rows that repeat a new job's header are rejected, whatever its na
       text = cells.map(cell => written_cell(cell, Sim.below(2) == 0)).join(",")
       row += 1
       is_repeat = cells == names or (changed == 0 and likeness is :marked)
-      if is_repeat and has_header and not is_earlier_job {
+      if is_repeat and has_header and begun_before is none {
         rejects.push(reject(row, input.count("\n") + 1, repeats_header, text))
       }
 
@@ -207,7 +214,7 @@ test "just the rows that repeat a new job's header are rejected, whatever its na
       "\"header\": {has_header}, \"trim\": {is_trimmed}, \"null_words\": {null_words}",
       columns,
     )
-    if is_earlier_job { begin_earlier_job() }
+    if begun_before is some(addition) { begin_job_before(addition) }
 
     // Each reject pauses the job, so the later ones are found by a job that has resumed.
     options = "--checkpoint-every {Int(block_size) + 1} --pause-after 1"

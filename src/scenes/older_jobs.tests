@@ -10,20 +10,21 @@ import /src/main {
 }
 import /src/output
 import /src/rules
+import /src/terms { Addition, Terms }
 
-// Saves a job's first checkpoint as earlier releases did. It has a limit only if rules.json sets
-// one.
-pub fn begin_earlier_job() {
+// Saves a job's first checkpoint, as a release did that came before this addition.
+pub fn begin_job_before(addition: Addition) {
   main_host().run_function(() => {
-    old_rules = rules.parse(io.read("rules.json"))
+    given = rules.parse(io.read("rules.json"))
     opened = Input.open("in.csv", 64)
+    var old_terms = Terms { ..Terms(given, opened), ends_digest: none }
+    if addition is :line_limit { old_terms.rules.max_lines = none }
     checkpoint.Checkpoint {
       state: :unfinished,
-      progress: header.skip(opened, old_rules),
+      progress: header.skip(opened, given),
       records: output.empty,
       rejects: output.empty,
-      input: opened.stamp,
-      rules: old_rules,
+      terms: old_terms,
     }.save(io.Folder.open_or_create("job"))
   })
 }
@@ -31,7 +32,7 @@ pub fn begin_earlier_job() {
 test "a job from before there were limits has none, however often it's restarted" with scenarios {
   long_row_and_bad_row = "1,\"{"\n".repeat(1000)}\"\nx,a\n"
   with_input("id,note\n" + long_row_and_bad_row.repeat(2), () => {
-    begin_earlier_job()
+    begin_job_before(:line_limit)
     for row in [0, 2, 4] {
       set_rules(each("", `"max_lines": 0`))
       result = run_command("{convert} --pause-after 1 --continue-after {row}")
@@ -49,7 +50,7 @@ test "a job from before there were limits has none, however often it's restarted
 test "an earlier job never compares its input's contents" with scenarios {
   with_input(two_bad_runs, () => {
     set_rules(`"max_lines": 1000`)
-    begin_earlier_job()
+    begin_job_before(:ends_check)
     expect_pause("--pause-after 2", 3)
     write_with_input_time("in.csv", two_bad_runs.replace("7,g", "8,h"))
     expect run_command("{convert} --continue-after 3").exit_code == 0

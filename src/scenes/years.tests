@@ -3,7 +3,8 @@ import server/scenarios { run_command }
 import /src/main {
   convert, ended, expect_pause, expect_records, expect_rejects, reject, set_rules, with_input,
 }
-import ./older_jobs { begin_earlier_job }
+import /src/terms { Addition }
+import ./older_jobs { begin_job_before }
 
 const out_of_years = "until: is outside the years 0000 to 9999 in UTC"
 const not_a_timestamp = "until: expected an RFC 3339 timestamp"
@@ -41,7 +42,7 @@ test "a new job blames the year just when that's the only fault, whatever the co
   offset_minutes: MinuteOfDay,
   is_offset_assumed: Bool,
   is_trimmed: Bool,
-  is_earlier_job: Bool,
+  begun_before: Addition?,
 ) with scenarios {
   (format, wrong_form) = each(
     ("YYYY-MM-DD", not_a_timestamp),
@@ -62,13 +63,13 @@ test "a new job blames the year just when that's the only fault, whatever the co
       "\"date_format\": \"{format}\", \"assume_offset\": \"{assumed}\", \"trim\": {is_trimmed}",
       [`{"name": "until", "type": "timestamp"}`],
     )
-    if is_earlier_job { begin_earlier_job() }
+    if begun_before is some(addition) { begin_job_before(addition) }
     expect_pause("--pause-after 1", 1)
     expect run_command("{convert} --continue-after 1").exit_code == 0
 
     var rejects: List<Text> = [reject(1, 2, wrong_form, malformed)]
     if is_outside {
-      rejects.push(reject(2, 3, if is_earlier_job { wrong_form } else { out_of_years }, cell))
+      rejects.push(reject(2, 3, if begun_before is none { out_of_years } else { wrong_form }, cell))
     }
 
     expect_rejects(rejects)
