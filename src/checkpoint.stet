@@ -5,8 +5,8 @@ import json { Json }
 import ./input { Stamp }
 import ./output { Mark }
 import ./progress { Progress }
-import ./rules { Rules }
-import ./terms { Terms }
+import ./rules_file { WrittenRules }
+import ./terms { Change, Terms }
 
 pub const file_name = "checkpoint.json"
 
@@ -24,7 +24,7 @@ data CheckpointFile {
   rejects: Mark,
   input: Stamp,
   ends_digest: Text? = none,
-  rules: Rules,
+  rules: WrittenRules,
   source_name: Text? = none,
   checksum: u32? = none,  // of the other fields. This one is added to a file that had none
 }
@@ -74,6 +74,7 @@ fn checksum_of(file: CheckpointFile) -> u32 {
 }
 
 fn Checkpoint.to_file(self) -> CheckpointFile {
+  max_lines = if @terms.predates(:line_limit) { none } else { some(@terms.max_lines) }
   CheckpointFile {
     state: @state,
     progress: @progress,
@@ -81,22 +82,29 @@ fn Checkpoint.to_file(self) -> CheckpointFile {
     rejects: @rejects,
     input: @terms.input,
     ends_digest: @terms.ends_digest,
-    rules: @terms.rules,
+    rules: WrittenRules.of(@terms.rules, max_lines),
     source_name: @terms.source_name,
   }
 }
 
 fn from_file(take file: CheckpointFile) -> Checkpoint {
+  // Rules that no release would have written were edited by hand, and aren't those that began the
+  // job.
+  given = file.rules.resolve() catch _ { fail Change.rules }
+  if WrittenRules.of(given.rules, given.max_lines) != file.rules { fail Change.rules }
+
   Checkpoint {
     state: file.state,
     progress: file.progress,
     records: file.records,
     rejects: file.rejects,
     terms: Terms {
-      rules: file.rules,
+      rules: given.rules,
+      max_lines: given.max_lines else terms.no_limit,
       input: file.input,
       ends_digest: file.ends_digest,
       source_name: file.source_name,
+      is_before_max_lines: given.max_lines is none,
     },
   }
 }

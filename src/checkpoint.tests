@@ -87,7 +87,10 @@ test "a job from before there were styles has the default settings" {
 
   source = `{"trim": false, "columns": [{"name": "id", "type": "integer", "thousands": ""}]}`
   kept = saved.terms
-  expect kept.find_change(rules.parse(source), kept.input, "any digest") is none
-  expect kept.find_change(rules.parse(source.replace("false", "true")), kept.input, "any digest")
-    == :rules
+  expect kept.find_change(rules_file.parse(source), kept.input, "any digest") is none
+  expect kept.find_change(
+    rules_file.parse(source.replace("false", "true")),
+    kept.input,
+    "any digest",
+  ) == :rules
 }

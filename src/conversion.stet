@@ -34,7 +34,7 @@ pub spec fn Conversion.is_in_step(self) -> Bool {
 
 // Whether those rows are the input's, if the input is `contents`.
 spec fn Conversion.has_rows_of(self, contents: [u8]) -> Bool {
-  not @input.holds(contents) or are_from(@entries, contents, @converter.terms.rules)
+  not @input.holds(contents) or are_from(@entries, contents, @converter.terms)
 }
 
 // Takes up the job from its checkpoint. Call `trim_outputs` before converting.
@@ -200,9 +200,9 @@ fn Conversion.convert_long_row(edit self, edit batch: Batch) {
   }
 
   start = @progress.offset
-  delimiter = @converter.terms.rules.delimiter_byte()
+  delimiter = @converter.terms.rules.delimiter
   var row = @input.scan_row(start, delimiter)
-  row.apply_limit(@converter.terms.rules.max_lines)
+  row.apply_limit(@converter.terms.max_lines)
   if row.flaw is some(flaw) {
     @copy_reject(row, flaw.message, edit batch)
   } else {

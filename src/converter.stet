@@ -38,7 +38,7 @@ pub type Converter {
   header_outline: header.Outline,
 }
   claim every key in @keys { key.bytes.count_of('\n') == 0 }
-  claim @has_styles or every column in @terms.rules.columns { column.style.value == Style {} }
+  claim @has_styles or every column in @terms.rules.columns { column.style == Style {} }
   claim if @source_json is some(source) { source.bytes.count_of('\n') == 0 }
   claim match (@terms.rules.source_field, @terms.source_name, @source_json) {
     (some(field), some(name), some(source)) => source.bytes == text_field(field, name)
@@ -63,7 +63,7 @@ pub fn Converter.new(terms: Terms, pause_after: Size) -> Converter {
     ",{json.quote(field)}:{json.quote(name)}"
   })
 
-  has_styles = rules.columns.any(column => column.style.value != Style {})
+  has_styles = rules.columns.any(column => column.style != Style {})
   header_outline = header.Outline(rules)
   Converter { terms, pause_after, keys, source_json, has_styles, header_outline }
 }
@@ -76,9 +76,7 @@ pub fn Converter.add_rows(self, block: [u8], edit progress: Progress, edit batch
   claim old progress.offset <= progress.offset <= old progress.offset + block.size
   claim if progress.offset == old progress.offset { progress == old progress and batch.is_empty() }
   claim every input: List<u8> {
-    if appears_at(input, block, old progress.offset) {
-      are_from(batch.entries, input, @terms.rules)
-    }
+    if appears_at(input, block, old progress.offset) { are_from(batch.entries, input, @terms) }
   }
 
   var at = 0
@@ -86,15 +84,13 @@ pub fn Converter.add_rows(self, block: [u8], edit progress: Progress, edit batch
     invariant progress.offset == old progress.offset + at
     invariant batch.covers(old progress, progress)  // Each row so far has its one entry.
     invariant every input: List<u8> {
-      if appears_at(input, block, old progress.offset) {
-        are_from(batch.entries, input, @terms.rules)
-      }
+      if appears_at(input, block, old progress.offset) { are_from(batch.entries, input, @terms) }
     }
 
     var row = Scan {}
-    row.add(block[at..], @terms.rules.delimiter_byte())
+    row.add(block[at..], @terms.rules.delimiter)
     if not row.has_ended() { return }
-    row.apply_limit(@terms.rules.max_lines)
+    row.apply_limit(@terms.max_lines)
     @add_row(row, block[at..at + row.text_size()], edit progress, edit batch)
     at += row.size
   }
@@ -161,7 +157,7 @@ fn Converter.add_record(self, text: [u8], edit out: Text) -> Text? {
 
   row = text.utf8() else return "not valid UTF-8"
   var reasons = List<Text>()
-  count = rows.each_cell(row, @terms.rules.delimiter_byte(), (index, cell, is_quoted) => {
+  count = rows.each_cell(row, @terms.rules.delimiter, (index, cell, is_quoted) => {
     invariant out.bytes.starts_with((old out).bytes)
     invariant out.bytes.count_of('\n') == (old out).bytes.count_of('\n')
 
@@ -203,7 +199,7 @@ fn Converter.describe(self, column: Column, problem: values.Problem) -> Text {
 }
 
 fn expected_form(column: Column) -> Text {
-  style = column.style.value
+  style = column.style
   if style.has_boolean_words() { return "a word for true or false" }
   if style.date_format is some(format) { return "a {column.kind.name} ({format})" }
   column.kind.description

@@ -8,12 +8,22 @@ const people = Rules {
     Column { name: "born", kind: :date },
     Column { name: "a \"note\"", kind: :text, is_optional: true },
   ],
+  delimiter: ',',
+  has_header: true,
+  source_field: none,
 }
 
 fn convert(block: [u8], pause_after: Size = 0) -> (Progress, Batch) {
   var progress = Progress {}, batch = Batch {}
   stamp = Stamp { size: block.size, modified: FileTime { seconds: 0, subsecond_nanos: 0 } }
-  job_terms = Terms { rules: people, input: stamp, ends_digest: "any digest", source_name: none }
+  job_terms = Terms {
+    rules: people,
+    max_lines: terms.no_limit,
+    input: stamp,
+    ends_digest: "any digest",
+    source_name: none,
+  }
+
   Converter(job_terms, pause_after).add_rows(block, edit progress, edit batch)
   (progress, batch)
 }

@@ -14,16 +14,16 @@ pub fn skip(input: Input, rules: Rules) -> Progress {
   if not rules.has_header { return Progress { offset: start } }
   if start == input.stamp.size { fail BadHeader { reason: "is missing" } }
 
-  row = input.scan_row(start, rules.delimiter_byte())
+  row = input.scan_row(start, rules.delimiter)
   if row.flaw is some(flaw) { fail BadHeader { reason: "has {flaw.message}" } }
-  check_names(input.read_row(start, row, rules.delimiter_byte()), rules)
+  check_names(input.read_row(start, row, rules.delimiter), rules)
   Progress { offset: start + row.size, line_feeds: row.line_feeds }
 }
 
 fn check_names(header: [u8], rules: Rules) {
   text = header.utf8() else fail BadHeader { reason: "isn't valid UTF-8" }
   var mismatch: Text? = none
-  count = rows.each_cell(text, rules.delimiter_byte(), (index, name, _) => {
+  count = rows.each_cell(text, rules.delimiter, (index, name, _) => {
     if mismatch is none and rules.columns.get(index) is some(column) and column.name != name {
       shown = shortened(name)
       mismatch = "has \"{shown}\" in column {index + 1}, where the rules have \"{column.name}\""
@@ -49,7 +49,7 @@ fn shortened(cell: Str) -> Text {
 pub type Outline { bytes: List<u8> }
 
 pub fn Outline.new(rules: Rules) -> Outline {
-  names = rules.columns.map(column => column.name[..]).join(rules.delimiter)
+  names = rules.columns.map(column => column.name[..]).join("{Char(rules.delimiter)}")
   Outline { bytes: names.bytes.filter(is_in_outline) }
 }
 
@@ -72,7 +72,7 @@ pub fn is_repeated_by(row: Str, outline: Outline, rules: Rules) -> Bool {
   if not outline.fits(row) { return false }
 
   var names = 0
-  count = rows.each_cell(row, rules.delimiter_byte(), (index, cell, _) => {
+  count = rows.each_cell(row, rules.delimiter, (index, cell, _) => {
     if rules.columns.get(index) is some(column) and is_name(cell, column, index) { names += 1 }
   })
 

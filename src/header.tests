@@ -1,5 +1,6 @@
 fn is_repeat(names: [Text], row: Str) -> Bool {
-  text_rules = Rules { columns: names.map(name => Column { name, kind: :text }) }
+  columns = names.map(name => Column { name, kind: :text })
+  text_rules = Rules { columns, delimiter: ',', has_header: true, source_field: none }
   is_repeated_by(row, Outline(text_rules), text_rules)
 }
 

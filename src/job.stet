@@ -8,7 +8,7 @@ import ./conversion { Conversion }
 import ./header
 import ./input { Input }
 import ./output { Output }
-import ./rules { Rules }
+import ./rules_file { GivenRules }
 import ./terms { Terms }
 
 pub const records_name = "records.jsonl"
@@ -25,24 +25,26 @@ pub data Busy {}
 pub data OutputWithoutCheckpoint { name: Text }
 
 // Whether the checkpoint has been looked for, and either is missing or has these rules and input.
-spec fn found_no_other_job(rules: Rules, input: Input) -> Bool {
+spec fn found_no_other_job(given: GivenRules, input: Input) -> Bool {
   checkpoint.load returned _
     and (every checkpoint.load(_) returned loaded {
-      if loaded is some(saved) { saved.terms.are_for(rules, input.stamp, input.ends_digest) }
+      if loaded is some(saved) { saved.terms.are_for(given, input.stamp, input.ends_digest) }
     })
 }
 
 // Whether these are the terms in the checkpoint that was found. If there was none, they have to be
 // those of a new job with these rules and this input.
-spec fn are_the_jobs(terms: Terms, rules: Rules, input: Input) -> Bool {
+spec fn are_the_jobs(terms: Terms, given: GivenRules, input: Input) -> Bool {
   every checkpoint.load(_) returned loaded {
     match loaded {
       some(saved) => terms == saved.terms
       none => {
-        terms.rules == Rules { ..rules, max_lines: rules.max_lines else 1000 }
+        terms.rules == given.rules
+          and terms.max_lines == (given.max_lines else 1000)
+          and not terms.is_before_max_lines
           and terms.input == input.stamp
           and terms.ends_digest == input.ends_digest
-          and (rules.source_field is none or terms.source_name == input.name)
+          and (given.rules.source_field is none or terms.source_name == input.name)
       }
     }
   }
@@ -79,7 +81,12 @@ spec fn found_work_to_do(continue_after: Size?) -> Bool {
 }
 
 // Starts the job or resumes it, and returns its last checkpoint.
-pub fn run(take input: Input, rules: Rules, folder_path: Path, settings: Settings) -> Checkpoint {
+pub fn run(
+  take input: Input,
+  given: GivenRules,
+  folder_path: Path,
+  settings: Settings,
+) -> Checkpoint {
   claim never uses Checkpoint.save except [begin, Conversion.save_checkpoint]
   claim never uses io.File.write_at except [Output.add]
   claim never uses io.File.resize except [Output.trim]
@@ -99,11 +106,11 @@ pub fn run(take input: Input, rules: Rules, folder_path: Path, settings: Setting
   claim before checkpoint.load(_) { io.Folder.lock(shared: false) returned _ }
 
   // Nothing is written if the folder has a checkpoint for other rules or another input.
-  claim before Output.open(_, _, _) { found_no_other_job(rules, old input) }
-  claim before Checkpoint.save(_, _) { found_no_other_job(rules, old input) }
+  claim before Output.open(_, _, _) { found_no_other_job(given, old input) }
+  claim before Checkpoint.save(_, _) { found_no_other_job(given, old input) }
 
   // Nor is such a job reported as finished or paused.
-  claim if succeeds { found_no_other_job(rules, old input) }
+  claim if succeeds { found_no_other_job(given, old input) }
 
   // Nothing is written if the job has finished, or is at a pause that hasn't been named.
   claim before io.File.write_at(_, _, _) { found_work_to_do(settings.continue_after) }
@@ -134,8 +141,8 @@ pub fn run(take input: Input, rules: Rules, folder_path: Path, settings: Setting
   }
 
   // A job is converted by the terms that it began with, and each of its checkpoints has them.
-  claim before Conversion.convert(job, _) { are_the_jobs(job.converter.terms, rules, old input) }
-  claim before Checkpoint.save(next, _) { are_the_jobs(next.terms, rules, old input) }
+  claim before Conversion.convert(job, _) { are_the_jobs(job.converter.terms, given, old input) }
+  claim before Checkpoint.save(next, _) { are_the_jobs(next.terms, given, old input) }
 
   // The end of a pause is saved before any more is converted.
   claim before Conversion.convert(_, _) {
@@ -148,8 +155,8 @@ pub fn run(take input: Input, rules: Rules, folder_path: Path, settings: Setting
 
   folder = io.Folder.open_or_create(folder_path)
   _lock = folder.lock(wait: 0s) catch io.Error { reason: :busy, .. } { fail Busy {} }
-  saved = checkpoint.load(folder) else begin(folder, input, rules)
-  if saved.terms.find_change(rules, input.stamp, input.ends_digest) is some(change) { fail change }
+  saved = checkpoint.load(folder) else begin(folder, input, given)
+  if saved.terms.find_change(given, input.stamp, input.ends_digest) is some(change) { fail change }
 
   // The last run may have died before its checkpoint's name was durable.
   folder.sync()
@@ -171,17 +178,17 @@ pub fn run(take input: Input, rules: Rules, folder_path: Path, settings: Setting
 }
 
 // Saves a new job's first checkpoint, before there are any outputs.
-fn begin(folder: io.Folder, input: Input, rules: Rules) -> Checkpoint {
+fn begin(folder: io.Folder, input: Input, given: GivenRules) -> Checkpoint {
   for name in [records_name, rejects_name] {
     if folder.exists(name) { fail OutputWithoutCheckpoint { name } }
   }
 
   first = Checkpoint {
     state: :unfinished,
-    progress: header.skip(input, rules),
+    progress: header.skip(input, given.rules),
     records: output.empty,
     rejects: output.empty,
-    terms: Terms(rules, input),
+    terms: Terms(given, input),
   }
 
   first.save(folder)

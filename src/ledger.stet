@@ -5,7 +5,7 @@
 import ./progress { Progress }
 import ./rejects
 import ./rows { Flaw, Row, is_over_limit }
-import ./rules { Rules }
+import ./terms { Terms }
 
 // A job's progress, without its run of bad rows.
 pub spec data Position { offset: Int, line_feeds: Int, records: Int, rejects: Int }
@@ -74,19 +74,19 @@ pub spec fn is_chain(entries: [Entry], from: Position, to: Position) -> Bool {
 }
 
 // Whether the entry has the row that the input has at its position.
-pub spec fn Entry.is_from(self, input: [u8], rules: Rules) -> Bool {
+pub spec fn Entry.is_from(self, input: [u8], terms: Terms) -> Bool {
   0 <= @at.offset < input.size
-    and @row == rows.row_at(input, @at.offset, rules.delimiter_byte()).with_limit(rules.max_lines)
+    and @row == rows.row_at(input, @at.offset, terms.rules.delimiter).with_limit(terms.max_lines)
 }
 
-pub spec fn are_from(entries: [Entry], input: [u8], rules: Rules) -> Bool {
-  every entry in entries { entry.is_from(input, rules) }
+pub spec fn are_from(entries: [Entry], input: [u8], terms: Terms) -> Bool {
+  every entry in entries { entry.is_from(input, terms) }
 }
 
 // No record comes from a row with more lines than its job's limit, and the limit rejects no other.
-pub proof fn limit_is_exact(entry: Entry, input: [u8], rules: Rules) {
-  require entry.is_sound(), entry.is_from(input, rules)
-  claim if is_over_limit(entry.row.text, rules.max_lines) {
+pub proof fn limit_is_exact(entry: Entry, input: [u8], terms: Terms) {
+  require entry.is_sound(), entry.is_from(input, terms)
+  claim if is_over_limit(entry.row.text, terms.max_lines) {
     entry.fate is :reject(_)
   } else {
     entry.fate != Fate.reject("more lines than max_lines allows".bytes)

@@ -11,7 +11,7 @@ import ./input { Input, WrongSize }
 import ./job { Busy, OutputWithoutCheckpoint }
 import ./output { Altered }
 import ./progress { Progress }
-import ./rules { BadColumn }
+import ./rules_file { BadColumn }
 import ./terms { Change }
 
 // Converts delimited text to typed records. After an interruption, the same command resumes.
@@ -103,7 +103,7 @@ fn run(options: Options) -> u8 {
     return report(:bad_usage, "the input and the rules can't be the job's own {name}")
   }
 
-  column_rules = rules.parse(io.read(options.rules.path()))
+  given_rules = rules_file.parse(io.read(options.rules.path()))
   checkpoint_every = parse_size(options.checkpoint_every) else panic("its type has checked it")
   input = Input.open(options.input.path(), min(checkpoint_every, max_block_size))
   job_settings = job.Settings {
@@ -113,7 +113,7 @@ fn run(options: Options) -> u8 {
   }
 
   ends_mid_line = input.ends_mid_line()
-  last = job.run(input, column_rules, options.job.path(), job_settings)
+  last = job.run(input, given_rules, options.job.path(), job_settings)
   match last.state {
     :finished => report_finish(last.progress, ends_mid_line)
     :paused => report_pause(last.progress)

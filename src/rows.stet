@@ -149,12 +149,12 @@ pub spec fn row_at(input: [u8], start: Int, delimiter: Delimiter) -> Row {
 }
 
 // Whether a row with this text has more lines than a job with this `max_lines` allows.
-pub spec fn is_over_limit(text: [u8], max_lines: u64?) -> Bool {
-  max_lines is some(limit) and 0 < limit < 1 + max(text.count_of('\n'), text.count_of('\r'))
+pub spec fn is_over_limit(text: [u8], max_lines: u64) -> Bool {
+  0 < max_lines < 1 + max(text.count_of('\n'), text.count_of('\r'))
 }
 
 // The row as a job with this `max_lines` sees it. Any other flaw comes first.
-pub spec fn Row.with_limit(self, max_lines: u64?) -> Row {
+pub spec fn Row.with_limit(self, max_lines: u64) -> Row {
   if @flaw is none and is_over_limit(@text, max_lines) {
     Row { ..self, flaw: some(Flaw.too_many_lines) }
   } else {
@@ -227,7 +227,7 @@ pub fn Scan.end_input(edit self) {
 
 // Gives a row that has been scanned to its end a flaw if it has too many lines. Two stray quotes
 // make sound CSV of all the rows between them, and this is the only sign of it.
-pub fn Scan.apply_limit(edit self, max_lines: u64?) {
+pub fn Scan.apply_limit(edit self, max_lines: u64) {
   claim every input: List<u8>, start: Int, delimiter: Delimiter {
     if (old self).has_found(input, start, delimiter) {
       @flaw == row_at(input, start, delimiter).with_limit(max_lines).flaw
@@ -236,9 +236,7 @@ pub fn Scan.apply_limit(edit self, max_lines: u64?) {
     ends_as_its_place_says(:cell_start, none, input, start, start, delimiter)
   }
 
-  if @flaw is none and max_lines is some(limit) and 0 < limit < @text_lines() {
-    @flaw = :too_many_lines
-  }
+  if @flaw is none and 0 < max_lines < @text_lines() { @flaw = :too_many_lines }
 }
 
 // Calls `visit` with each cell's position, its value and whether it's quoted, and returns the

@@ -1,21 +1,28 @@
 // What a job keeps for its whole life, and what one that an earlier release began does without.
 import ./input { Input, Stamp }
 import ./rules { Rules }
+import ./rules_file { GivenRules }
+
+const default_max_lines = 1000
+pub const no_limit = 0
 
 // These are fixed when a job begins, and are the same in all its checkpoints.
 pub data Terms {
   rules: Rules,
+  max_lines: u64,  // the most lines that a row may have, or `no_limit`
   input: Stamp,
   ends_digest: Text?,  // the SHA-256 of the input's ends
   source_name: Text?,  // what the source_field holds, since the input may be renamed
-}
+  is_before_max_lines: Bool = false,
+} where not is_before_max_lines or max_lines == no_limit
 
-pub fn Terms.new(rules: Rules, input: Input) -> Terms {
+pub fn Terms.new(given: GivenRules, input: Input) -> Terms {
   Terms {
-    rules: rules.for_new_job(),
+    rules: given.rules,
+    max_lines: given.max_lines else default_max_lines,
     input: input.stamp,
     ends_digest: input.ends_digest,
-    source_name: if rules.source_field is none { none } else { input.name },
+    source_name: if given.rules.source_field is none { none } else { input.name },
   }
 }
 
@@ -33,7 +40,7 @@ pub fn Terms.predates(self, addition: Addition) -> Bool {
   claim if addition is not :line_limit { result == (@ends_digest is none) }
 
   match addition {
-    :line_limit => @rules.max_lines is none
+    :line_limit => @is_before_max_lines
     :ends_check | :second_header_check | :year_reason => @ends_digest is none
   }
 }
@@ -45,31 +52,23 @@ pub table Change | message: Str {
   input_contents | "the input's contents changed"
 }
 
-// Whether these rules, as a rules file gives them, and this input are the job's.
-pub spec fn Terms.are_for(self, rules: Rules, input: Stamp, ends_digest: Str) -> Bool {
+// Whether these rules and this input are the job's.
+pub spec fn Terms.are_for(self, given: GivenRules, input: Stamp, ends_digest: Str) -> Bool {
   input == @input
     and (@ends_digest is none or @ends_digest == ends_digest)
-    and Rules { ..rules, max_lines: @rules.max_lines } == @rules
-    and match (@rules.max_lines, rules.max_lines) {
-      (some(kept), some(given)) => given == kept
-      (some(kept), none) => kept == 1000
-      (none, some(given)) => given == 0
-      (none, none) => true
+    and given.rules == @rules
+    and match given.max_lines {
+      some(limit) => limit == @max_lines
+      none => @is_before_max_lines or @max_lines == 1000
     }
 }
 
-fn Terms.have_rules(self, rules: Rules) -> Bool {
-  if not @predates(:line_limit) { return rules.for_new_job() == @rules }
-
-  // The job was begun before there were limits, so the default doesn't apply to it.
-  rules.max_lines is none | some(0) and Rules { ..rules, max_lines: none } == @rules
-}
-
 // Returns what stops this job from being resumed with these rules and this input.
-pub fn Terms.find_change(self, rules: Rules, input: Stamp, ends_digest: Str) -> Change? {
-  claim (result is none) == @are_for(rules, input, ends_digest)
+pub fn Terms.find_change(self, given: GivenRules, input: Stamp, ends_digest: Str) -> Change? {
+  claim (result is none) == @are_for(given, input, ends_digest)
 
-  if not @have_rules(rules) { return :rules }
+  default_limit: u64 = if @predates(:line_limit) { no_limit } else { default_max_lines }
+  if given.rules != @rules or (given.max_lines else default_limit) != @max_lines { return :rules }
   if input.size != @input.size { return :input_size }
   if input.modified != @input.modified { return :input_time }
   if not @predates(:ends_check) and @ends_digest != ends_digest { return :input_contents }

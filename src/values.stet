@@ -14,7 +14,7 @@ const blanks = ascii_set(" \t")
 
 // Whether `standard` is how this cell would be written for a column with no settings.
 spec fn is_standard_form(column: Column, cell: [u8], is_quoted: Bool, standard: [u8]) -> Bool {
-  style = column.style.value
+  style = column.style
   value = if style.trim == true { cell.trim_chars(ascii_set(" \t")) } else { cell }
   if value.size == 0
       or (not is_quoted
@@ -60,7 +60,7 @@ pub fn add_styled_cell(edit out: Text, column: Column, cell: Str, is_quoted: Boo
     out == old out
   }
 
-  style = column.style.value
+  style = column.style
   value = apply_trim_and_null_words(style, cell, is_quoted)
   if value.is_empty() { return add_standard_cell(edit out, column, value) }
 

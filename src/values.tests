@@ -1,5 +1,3 @@
-import format { Flat }
-
 // Returns the cell as JSON, or none if it has the wrong type.
 fn converted(kind: ColumnType, cell: Str) -> Text? {
   var out = ""
@@ -79,7 +77,7 @@ test "a timestamp has to be in the years 0000 to 9999 in UTC" {
   expect converted(:timestamp, "10000-01-01T00:00:00Z") is none
 
   var out = ""
-  column = Column { name: "a", kind: :timestamp, style: Flat(Style { assume_offset: "+05:30" }) }
+  column = Column { name: "a", kind: :timestamp, style: Style { assume_offset: "+05:30" } }
   cell = each("9999-12-31T23:00:00-01", "9999-12-31T23:59:60Z", "0000-01-01 00:00:00")
   expect add_styled_cell(edit out, column, cell, false) == :year_out_of_range and out == ""
 }
@@ -114,7 +112,7 @@ test "any text reads back from its JSON" (cell: Text) {
 // Returns the cell as JSON, or none if it has the wrong type, in an optional column of this style.
 fn styled(kind: ColumnType, style: Style, cell: Str, is_quoted: Bool = false) -> Text? {
   var out = ""
-  column = Column { name: "a", kind, is_optional: true, style: Flat(style) }
+  column = Column { name: "a", kind, is_optional: true, style: style }
   problem = add_styled_cell(edit out, column, cell, is_quoted)
   if problem is none { return out }
   expect problem == :wrong_type and out == ""

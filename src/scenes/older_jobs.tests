@@ -9,19 +9,22 @@ import /src/main {
   write_with_input_time, written_records,
 }
 import /src/output
-import /src/rules
+import /src/rules_file
 import /src/terms { Addition, Terms }
 
 // Saves a job's first checkpoint, as a release did that came before this addition.
 pub fn begin_job_before(addition: Addition) {
   main_host().run_function(() => {
-    given = rules.parse(io.read("rules.json"))
+    given = rules_file.parse(io.read("rules.json"))
     opened = Input.open("in.csv", 64)
     var old_terms = Terms { ..Terms(given, opened), ends_digest: none }
-    if addition is :line_limit { old_terms.rules.max_lines = none }
+    if addition is :line_limit {
+      old_terms = Terms { ..old_terms, max_lines: terms.no_limit, is_before_max_lines: true }
+    }
+
     checkpoint.Checkpoint {
       state: :unfinished,
-      progress: header.skip(opened, given),
+      progress: header.skip(opened, given.rules),
       records: output.empty,
       rejects: output.empty,
       terms: old_terms,

@@ -4,15 +4,17 @@ fn problem(source: Str) -> Text {
 }
 
 test "rules have defaults" {
-  expect parse(`{"columns": [{"name": "id", "type": "integer"}]}`)
-    == Rules { columns: [Column { name: "id", kind: :integer }], delimiter: ",", has_header: true }
+  given = parse(`{"columns": [{"name": "id", "type": "integer"}]}`)
+  columns: List<Column> = [Column { name: "id", kind: :integer }]
+  expect given.rules == Rules { columns, delimiter: ',', has_header: true, source_field: none }
+  expect given.max_lines is none
 }
 
 test "every default can be changed" {
   rules = parse(
     `{"delimiter": "\t", "header": false, "columns": [{"name": "a", "type": "date", "optional": true}]}`
-  )
-  expect rules.delimiter_byte() == '\t' and not rules.has_header and rules.columns[0].is_optional
+  ).rules
+  expect rules.delimiter == '\t' and not rules.has_header and rules.columns[0].is_optional
 }
 
 test "mistakes in the rules are refused" {
@@ -33,7 +35,7 @@ fn with_max_lines(value: Str) -> Text {
 }
 
 test "max_lines may be any whole number from 0 up" (limit: u64) {
-  expect parse(with_max_lines("{limit}")).for_new_job().max_lines == limit
+  expect parse(with_max_lines("{limit}")).max_lines == limit
 }
 
 test "max_lines may be nothing else" {
@@ -150,7 +152,7 @@ fn with_source_field(value: Str) -> Text {
 
 test "source_field may be any name that isn't exactly a column's" {
   name = each("source", "A", "a ", " ", "\"\n")
-  expect parse(with_source_field(json.quote(name))).source_field == name
+  expect parse(with_source_field(json.quote(name))).rules.source_field == name
 }
 
 test "source_field may be nothing else, and can't go on a column" {
