@@ -201,6 +201,6 @@ fn Converter.describe(self, column: Column, problem: values.Problem) -> Text {
 fn expected_form(column: Column) -> Text {
   style = column.style
   if style.has_boolean_words() { return "a word for true or false" }
-  if style.date_format is some(format) { return "a {column.kind.name} ({format})" }
+  if style.has_date_format() { return "a {column.kind.name} ({style.date_format})" }
   column.kind.description
 }

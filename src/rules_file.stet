@@ -3,13 +3,13 @@ import format { Flat }
 import json { Json }
 import ./rows { Delimiter }
 import ./rules { Column, ColumnName, ColumnType, Rules }
-import ./styles { Mistake, Style }
+import ./styles { Mistake, WrittenStyle }
 
 pub data WrittenColumn {
   name: ColumnName,
   kind: ColumnType,
   is_optional: Bool = false,
-  style: Flat<Style> = Flat(Style {}),
+  style: Flat<WrittenStyle> = Flat(WrittenStyle {}),
 }
 
 pub WrittenColumn is Json {
@@ -35,7 +35,7 @@ pub data WrittenRules {
   has_header: Bool = true,
   max_lines: u64? = none,
   source_field: ColumnName? = none,
-  shared_style: Flat<Style> = Flat(Style {}),  // the settings beside `columns`
+  shared_style: Flat<WrittenStyle> = Flat(WrittenStyle {}),  // the settings beside `columns`
 } where columns.all(column => source_field != column.name), "source_field can't be a column's name"
 
 pub WrittenRules is Json {
@@ -62,7 +62,7 @@ pub fn WrittenRules.resolve(self) -> GivenRules {
   GivenRules { rules, max_lines: @max_lines }
 }
 
-fn WrittenColumn.resolve(self, shared: Style) -> Column {
+fn WrittenColumn.resolve(self, shared: WrittenStyle) -> Column {
   style = styles.resolve(@kind, @style.value, shared) catch mistake {
     fail BadColumn { name: @name, mistake }
   }
@@ -86,6 +86,6 @@ fn WrittenColumn.of(column: Column) -> WrittenColumn {
     name: column.name,
     kind: column.kind,
     is_optional: column.is_optional,
-    style: Flat(column.style),
+    style: Flat(WrittenStyle.of(column.style)),
   }
 }

@@ -20,9 +20,8 @@ fn is_signed_offset(text: [u8]) -> Bool {
     or text is ['+' | '-', '2', '0'..='3', ':', '0'..='5', '0'..='9']
 }
 
-// In a rules file, none is a setting that's left out. Once a style is resolved, it's the default.
-// None isn't saved, so the checkpoints from before there were styles keep their checksums.
-pub data Style {
+// The settings as JSON has them, on a column or beside the columns. None is one that's left out.
+pub data WrittenStyle {
   trim: Bool? = none,
   null_words: List<Word>? = none,
   true_words: BooleanWords? = none,
@@ -33,7 +32,20 @@ pub data Style {
   assume_offset: OffsetText? = none,
 }
 
-pub Style is Json { null_is_none = false }
+pub WrittenStyle is Json { null_is_none = false }
+
+// How one column's cells are read. `resolve` puts each setting in one form, so that styles with the
+// same meaning are equal. `Style {}` is the standard form.
+pub data Style {
+  trim: Bool = false,
+  null_words: List<Word> = [],
+  true_words: BooleanWords? = none,   // only if they differ from `default_true_words`
+  false_words: BooleanWords? = none,  // only if they differ from `default_false_words`
+  thousands: Ascii? = none,           // only if numbers may be grouped
+  decimal_mark: Ascii = '.',
+  date_format: DateFormat = dates.standard_format,
+  assume_offset: OffsetText = "",
+}
 
 // These are in the form that `as_boolean_set` gives.
 pub const default_true_words: BooleanWords = ["1", "true"]
@@ -64,30 +76,35 @@ pub table Mistake | message: Str {
 }
 
 // Whether each setting that fits the type means what the column's own does, or else the shared one.
-spec fn Style.results_from(self, kind: ColumnType, own: Style, shared: Style) -> Bool {
+spec fn Style.results_from(
+  self,
+  kind: ColumnType,
+  own: WrittenStyle,
+  shared: WrittenStyle,
+) -> Bool {
   null_words = own.null_words else shared.null_words else []
   true_words = own.true_words else shared.true_words
   false_words = own.false_words else shared.false_words
+  thousands = own.thousands else shared.thousands else ""
+  decimal_mark = own.decimal_mark else shared.decimal_mark else "."
   date_format = own.date_format else shared.date_format else dates.standard_format
   offset = own.assume_offset else shared.assume_offset else ""
 
-  (@trim else false) == (own.trim else shared.trim else false)
-    and (every word: Word { (@null_words else []).has(word) == null_words.has(word) })
+  @trim == (own.trim else shared.trim else false)
+    and (every word: Word { @null_words.has(word) == null_words.has(word) })
     and (kind is not :boolean or every cell: List<u8> {
       is_word_for(true, @true_words, cell) == is_word_for(true, true_words, cell)
         and is_word_for(false, @false_words, cell) == is_word_for(false, false_words, cell)
     })
-    and (kind is not :integer | :decimal | :float
-      or (@thousands else "") == (own.thousands else shared.thousands else ""))
-    and (kind is not :decimal | :float
-      or (@decimal_mark else ".") == (own.decimal_mark else shared.decimal_mark else "."))
-    and (kind is not :date | :timestamp or (@date_format else dates.standard_format) == date_format)
+    and (kind is not :integer | :decimal | :float or @thousands == thousands.bytes.first())
+    and (kind is not :decimal | :float or @decimal_mark == decimal_mark[0])
+    and (kind is not :date | :timestamp or @date_format == date_format)
     and (kind is not :timestamp
-      or (@assume_offset else "") == if offset is "+00:00" | "-00:00" { "Z" } else { offset })
+      or @assume_offset == if offset is "+00:00" | "-00:00" { "Z" } else { offset })
 }
 
 // Returns the style that results from a column's own settings and the shared ones.
-pub fn resolve(kind: ColumnType, take own: Style, shared: Style) -> Style {
+pub fn resolve(kind: ColumnType, take own: WrittenStyle, shared: WrittenStyle) -> Style {
   claim if succeeds { result.results_from(kind, old own, shared) }
 
   // No cell can be read as both true and false.
@@ -99,18 +116,16 @@ pub fn resolve(kind: ColumnType, take own: Style, shared: Style) -> Style {
 
   if own.fitted_to(kind) != own { fail Mistake.misfit }
 
-  style = own.over(shared.fitted_to(kind)).canonical()
+  style = own.over(shared.fitted_to(kind)).with_defaults()
   if style.shares_a_word() { fail Mistake.shared_word }
-  if kind is not :integer and style.thousands_byte() == style.decimal_byte() {
-    fail Mistake.same_mark
-  }
+  if kind is not :integer and style.thousands == style.decimal_mark { fail Mistake.same_mark }
 
   style
 }
 
 // Returns just the settings that fit a column of this type.
-fn Style.fitted_to(self, kind: ColumnType) -> Style {
-  Style {
+fn WrittenStyle.fitted_to(self, kind: ColumnType) -> WrittenStyle {
+  WrittenStyle {
     ..self,
     true_words: if kind is :boolean { @true_words } else { none },
     false_words: if kind is :boolean { @false_words } else { none },
@@ -122,8 +137,8 @@ fn Style.fitted_to(self, kind: ColumnType) -> Style {
 }
 
 // Takes the settings that are left out from `shared`.
-fn Style.over(take self, shared: Style) -> Style {
-  Style {
+fn WrittenStyle.over(take self, shared: WrittenStyle) -> WrittenStyle {
+  WrittenStyle {
     trim: @trim else shared.trim,
     null_words: @null_words else shared.null_words,
     true_words: @true_words else shared.true_words,
@@ -135,8 +150,8 @@ fn Style.over(take self, shared: Style) -> Style {
   }
 }
 
-// Puts each setting in one form, so that styles with the same meaning are equal.
-fn Style.canonical(self) -> Style {
+// Fills in the settings that are left out, and puts the others in one form.
+fn WrittenStyle.with_defaults(self) -> Style {
   claim every cell: List<u8> {
     is_word_for(true, result.true_words, cell) == is_word_for(true, @true_words, cell)
   }
@@ -146,23 +161,46 @@ fn Style.canonical(self) -> Style {
   }
 
   Style {
-    trim: unless_default(@trim, false),
-    null_words: unless_default(@null_words.map(words => as_set(words)), []),
-    true_words: unless_default(@true_words.map(as_boolean_set), default_true_words),
-    false_words: unless_default(@false_words.map(as_boolean_set), default_false_words),
-    thousands: unless_default(@thousands, ""),
-    decimal_mark: unless_default(@decimal_mark, "."),
-    date_format: unless_default(@date_format, dates.standard_format),
+    trim: @trim else false,
+    null_words: as_set(@null_words else []),
+    true_words: if @true_words is some(words) {
+      unless_default(as_boolean_set(words), default_true_words)
+    } else {
+      none
+    },
+    false_words: if @false_words is some(words) {
+      unless_default(as_boolean_set(words), default_false_words)
+    } else {
+      none
+    },
+    thousands: if @thousands is some(mark) and not mark.is_empty() { Ascii(mark[0]) } else { none },
+    decimal_mark: if @decimal_mark == "," { ',' } else { '.' },
+    date_format: @date_format else dates.standard_format,
     assume_offset: if @assume_offset is some("+00:00" | "-00:00") {
       "Z"
     } else {
-      unless_default(@assume_offset, "")
+      @assume_offset else ""
     },
   }
 }
 
-fn unless_default<T: Equal>(take setting: T?, default: T) -> T? {
-  if setting is some(value) and value == default { none } else { setting }
+// Leaves out each default, so that the checkpoints from before there were styles keep their
+// checksums.
+pub fn WrittenStyle.of(style: Style) -> WrittenStyle {
+  WrittenStyle {
+    trim: unless_default(style.trim, false),
+    null_words: unless_default(style.null_words, []),
+    true_words: style.true_words,
+    false_words: style.false_words,
+    thousands: style.thousands.map(mark => "{Char(mark)}"),
+    decimal_mark: if style.decimal_mark == ',' { "," } else { none },
+    date_format: unless_default(style.date_format, dates.standard_format),
+    assume_offset: unless_default(style.assume_offset, ""),
+  }
+}
+
+fn unless_default<T: Equal>(take setting: T, default: T) -> T? {
+  if setting == default { none } else { setting }
 }
 
 fn as_set(take words: List<Word>) -> List<Word> {
@@ -196,9 +234,5 @@ fn Style.shares_a_word(self) -> Bool {
 }
 
 pub fn Style.has_boolean_words(self) -> Bool { @true_words is not none or @false_words is not none }
-pub fn Style.has_marks(self) -> Bool { @thousands is not none or @decimal_mark is not none }
-pub fn Style.thousands_byte(self) -> u8? { (try @thousands).get(0) }
-
-pub fn Style.decimal_byte(self) -> u8 {
-  if @decimal_mark is some(mark) { mark[0] } else { '.' }
-}
+pub fn Style.has_marks(self) -> Bool { @thousands is not none or @decimal_mark != '.' }
+pub fn Style.has_date_format(self) -> Bool { @date_format != dates.standard_format }

@@ -15,11 +15,8 @@ const blanks = ascii_set(" \t")
 // Whether `standard` is how this cell would be written for a column with no settings.
 spec fn is_standard_form(column: Column, cell: [u8], is_quoted: Bool, standard: [u8]) -> Bool {
   style = column.style
-  value = if style.trim == true { cell.trim_chars(ascii_set(" \t")) } else { cell }
-  if value.size == 0
-      or (not is_quoted
-        and style.null_words is some(words)
-        and any word in words { word.bytes == value }) {
+  value = if style.trim { cell.trim_chars(ascii_set(" \t")) } else { cell }
+  if value.size == 0 or (not is_quoted and any word in style.null_words { word.bytes == value }) {
     return standard.size == 0
   }
 
@@ -28,19 +25,17 @@ spec fn is_standard_form(column: Column, cell: [u8], is_quoted: Bool, standard: 
 
 spec fn is_same_value(kind: ColumnType, style: Style, value: [u8], standard: [u8]) -> Bool {
   match kind {
-    :integer | :decimal | :float
-        if style.thousands is not none or style.decimal_mark is not none => {
-      thousands = if style.thousands is some(mark) { mark.bytes.first() } else { none }
-      numbers.spells(value, thousands, if style.decimal_mark == "," { ',' } else { '.' }, standard)
+    :integer | :decimal | :float if style.thousands is not none or style.decimal_mark != '.' => {
+      numbers.spells(value, style.thousands, style.decimal_mark, standard)
     }
     :boolean if style.true_words is not none or style.false_words is not none => {
       (standard == "true".bytes and styles.is_word_for(true, style.true_words, value))
         or (standard == "false".bytes and styles.is_word_for(false, style.false_words, value))
     }
-    :date if style.date_format is some(format) => dates.is_same_date(value, format, standard)
-    :timestamp if style.date_format is not none or style.assume_offset is not none => {
-      format = style.date_format else dates.standard_format
-      dates.is_same_timestamp(value, format, style.assume_offset else "", standard)
+    :date if style.date_format != dates.standard_format =>
+      dates.is_same_date(value, style.date_format, standard)
+    :timestamp if style.date_format != dates.standard_format or style.assume_offset != "" => {
+      dates.is_same_timestamp(value, style.date_format, style.assume_offset, standard)
     }
     else => standard == value
   }
@@ -66,13 +61,12 @@ pub fn add_styled_cell(edit out: Text, column: Column, cell: Str, is_quoted: Boo
 
   standard = match column.kind {
     :integer | :decimal | :float if style.has_marks() => {
-      numbers.standard(value, style.thousands_byte(), style.decimal_byte())
+      numbers.standard(value, style.thousands, style.decimal_mark)
     }
     :boolean if style.has_boolean_words() => standard_boolean(style, value)
-    :date if style.date_format is some(format) => dates.standard_date(value, format)
-    :timestamp if style.date_format is not none or style.assume_offset is not none => {
-      format = style.date_format else dates.standard_format
-      dates.standard_timestamp(value, format, style.assume_offset else "")
+    :date if style.has_date_format() => dates.standard_date(value, style.date_format)
+    :timestamp if style.has_date_format() or not style.assume_offset.is_empty() => {
+      dates.standard_timestamp(value, style.date_format, style.assume_offset)
     }
     else => return add_standard_cell(edit out, column, value)
   }
@@ -82,8 +76,8 @@ pub fn add_styled_cell(edit out: Text, column: Column, cell: Str, is_quoted: Boo
 
 // Returns the cell as `trim` leaves it, or nothing if it's a word for null.
 fn apply_trim_and_null_words(style: Style, cell: Str, is_quoted: Bool) -> Str {
-  trimmed = if style.trim == true { cell.trim_chars(blanks) } else { cell }
-  is_null = style.null_words is some(words) and not is_quoted and words.any(word => word == trimmed)
+  trimmed = if style.trim { cell.trim_chars(blanks) } else { cell }
+  is_null = not is_quoted and style.null_words.any(word => word == trimmed)
   if is_null { "" } else { trimmed }
 }
 

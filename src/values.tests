@@ -151,7 +151,7 @@ test "one list of words leaves the other's default" {
 test "thousands are in groups of three, after a first that doesn't start with 0" {
   (kind, mark) =
     (each(ColumnType.integer, ColumnType.decimal, ColumnType.float), each(",", "'", " "))
-  style = Style { thousands: mark }
+  style = Style { thousands: Ascii(mark[0]) }
   for cell in ["1,000", "-12,345", "+123,456,789", "1234567", "007", "0"] {
     expect styled(kind, style, cell.replace(",", mark)) is some(value)
       and converted(kind, cell.replace(",", "")) == value
@@ -163,7 +163,7 @@ test "thousands are in groups of three, after a first that doesn't start with 0"
 }
 
 test "a decimal comma replaces the point, and only the whole part is grouped" {
-  style = Style { thousands: ".", decimal_mark: "," }
+  style = Style { thousands: '.', decimal_mark: ',' }
   expect styled(:decimal, style, "1.234,50") == "1234.50"
   expect styled(:decimal, style, "-,5") == "-0.5"
   expect styled(:float, style, each("1.234,5e1", "12.345E0", "1,2345e+4")) == "12345"
@@ -173,12 +173,12 @@ test "a decimal comma replaces the point, and only the whole part is grouped" {
     expect styled(kind, style, cell) is none
   }
 
-  expect styled(kind, Style { decimal_mark: "," }, "1,5") == "1.5"
-  expect styled(kind, Style { decimal_mark: "," }, each("1.5", "1.000")) is none
+  expect styled(kind, Style { decimal_mark: ',' }, "1,5") == "1.5"
+  expect styled(kind, Style { decimal_mark: ',' }, each("1.5", "1.000")) is none
 }
 
 test "a timestamp's format covers just its date" {
-  style = Style { date_format: dates.DateFormat.read("YYYYMMDD") }
+  style = Style { date_format: dates.DateFormat.read("YYYYMMDD") else panic("it's a format") }
   expect styled(:timestamp, style, "20270101{each("T", "t", " ")}00:30:00.25+01")
     == `"2026-12-31T23:30:00.25Z"`
 
