@@ -32,10 +32,10 @@ pub spec fn Batch.covers(self, from: Progress, to: Progress) -> Bool {
 pub type Converter {
   pub readonly terms: Terms,
   pub readonly pause_after: Size,
-  keys: List<Text>,    // what comes before each column's value in a record
-  source_json: Text?,  // the source_field, as it follows the last column's value
-  has_styles: Bool,    // If not, no cell has to look at its column's settings.
-  header_outline: header.Outline,
+  keys: List<Text>,                 // what comes before each column's value in a record
+  source_json: Text?,               // the source_field, as it follows the last column's value
+  has_styles: Bool,                 // If not, no cell has to look at its column's settings.
+  header_outline: header.Outline?,  // only if a second header is to be rejected
 }
   claim every key in @keys { key.bytes.count_of('\n') == 0 }
   claim @has_styles or every column in @terms.rules.columns { column.style == Style {} }
@@ -64,7 +64,12 @@ pub fn Converter.new(terms: Terms, pause_after: Size) -> Converter {
   })
 
   has_styles = rules.columns.any(column => column.style != Style {})
-  header_outline = header.Outline(rules)
+  header_outline = if rules.has_header and not terms.predates(:second_header_check) {
+    some(header.Outline(rules))
+  } else {
+    none
+  }
+
   Converter { terms, pause_after, keys, source_json, has_styles, header_outline }
 }
 
@@ -179,13 +184,11 @@ fn Converter.add_record(self, text: [u8], edit out: Text) -> Text? {
   }
 
   if not reasons.is_empty() { return reasons.join("; ") }
-  if @is_second_header(row) { "repeats the header" } else { none }
-}
+  if @header_outline is some(outline) and header.is_repeated_by(row, outline, @terms.rules) {
+    return "repeats the header"
+  }
 
-fn Converter.is_second_header(self, row: Str) -> Bool {
-  @terms.rules.has_header
-    and not @terms.predates(:second_header_check)
-    and header.is_repeated_by(row, @header_outline, @terms.rules)
+  none
 }
 
 fn Converter.describe(self, column: Column, problem: values.Problem) -> Text {

@@ -59,9 +59,7 @@ fn is_in_outline(byte: u8) -> Bool { byte is not '"' | 0xef | 0xbb | 0xbf }
 fn Outline.fits(self, row: [u8]) -> Bool {
   var at = 0
   for byte in row {
-    if not is_in_outline(byte) { continue }
-    if @bytes.get(at) != byte { return false }
-    at += 1
+    if @bytes.get(at) == byte { at += 1 } else if is_in_outline(byte) { return false }
   }
 
   at == @bytes.size

@@ -21,7 +21,7 @@ pub type Columns = List<WrittenColumn>
   where are_usable(it), "needs at least one column, and no name twice"
 
 fn are_usable(columns: [WrittenColumn]) -> Bool {
-  not columns.is_empty() and Set.of(columns.map(column => column.name)).size == columns.size
+  not columns.is_empty() and Set.of(columns.map(column => column.name[..])).size == columns.size
 }
 
 pub type DelimiterText = Text

@@ -104,8 +104,8 @@ spec fn Style.results_from(
 }
 
 // Returns the style that results from a column's own settings and the shared ones.
-pub fn resolve(kind: ColumnType, take own: WrittenStyle, shared: WrittenStyle) -> Style {
-  claim if succeeds { result.results_from(kind, old own, shared) }
+pub fn resolve(kind: ColumnType, own: WrittenStyle, shared: WrittenStyle) -> Style {
+  claim if succeeds { result.results_from(kind, own, shared) }
 
   // No cell can be read as both true and false.
   claim every cell: List<u8> {
@@ -117,7 +117,7 @@ pub fn resolve(kind: ColumnType, take own: WrittenStyle, shared: WrittenStyle) -
   if own.fitted_to(kind) != own { fail Mistake.misfit }
 
   style = own.over(shared.fitted_to(kind)).with_defaults()
-  if style.shares_a_word() { fail Mistake.shared_word }
+  if style.has_boolean_words() and style.shares_a_word() { fail Mistake.shared_word }
   if kind is not :integer and style.thousands == style.decimal_mark { fail Mistake.same_mark }
 
   style
@@ -137,7 +137,7 @@ fn WrittenStyle.fitted_to(self, kind: ColumnType) -> WrittenStyle {
 }
 
 // Takes the settings that are left out from `shared`.
-fn WrittenStyle.over(take self, shared: WrittenStyle) -> WrittenStyle {
+fn WrittenStyle.over(self, shared: WrittenStyle) -> WrittenStyle {
   WrittenStyle {
     trim: @trim else shared.trim,
     null_words: @null_words else shared.null_words,
