@@ -5,14 +5,34 @@ import io
 import json
 import settings
 import system
-import ./checkpoint { Unreadable }
+import ./checkpoint { Checkpoint, Unreadable }
+import ./conversion { Conversion }
 import ./header { BadHeader }
 import ./input { Input, WrongSize }
 import ./job { Busy, OutputWithoutCheckpoint }
-import ./output { Altered }
+import ./output { Altered, Output }
 import ./progress { Progress }
 import ./rules_file { BadColumn }
 import ./terms { Change }
+
+// These are the only ways in which the program changes a file, so that the claims on `job.run` and
+// on what it calls cover every change.
+claim never uses Checkpoint.save except [job.begin, Conversion.save_checkpoint]
+claim never uses io.File.write_at except [Output.add]
+claim never uses io.File.resize except [Output.trim]
+claim never uses io.Folder.save except [Checkpoint.save]
+
+claim never uses files except [
+  files.read,
+  io.Folder.open_or_create,
+  io.Folder.lock,
+  io.Folder.open_to_write,
+  io.Folder.save,
+  io.Folder.sync,
+  io.File.write_at,
+  io.File.resize,
+  io.File.sync,
+]
 
 // Converts delimited text to typed records. After an interruption, the same command resumes.
 data Options {
