@@ -73,7 +73,22 @@ fn checksum_of(file: CheckpointFile) -> u32 {
   crc.crc32c(0, json.encode(file))
 }
 
+// Whether the file has this checkpoint's values. That it has the same columns is only tested.
+spec fn CheckpointFile.has(self, saved: Checkpoint) -> Bool {
+  @state == saved.state
+    and @progress == saved.progress
+    and @records == saved.records
+    and @rejects == saved.rejects
+    and @input == saved.terms.input
+    and @ends_digest == saved.terms.ends_digest
+    and @source_name == saved.terms.source_name
+    and (@rules.max_lines is none) == saved.terms.is_before_max_lines
+    and (@rules.max_lines else 0) == saved.terms.max_lines
+}
+
 fn Checkpoint.to_file(self) -> CheckpointFile {
+  claim result.has(self)
+
   max_lines = if @terms.predates(:line_limit) { none } else { some(@terms.max_lines) }
   CheckpointFile {
     state: @state,
@@ -88,6 +103,11 @@ fn Checkpoint.to_file(self) -> CheckpointFile {
 }
 
 fn from_file(take file: CheckpointFile) -> Checkpoint {
+  claim if succeeds { (old file).has(result) }
+  claim if succeeds {
+    (old file).rules == WrittenRules.of(result.terms.rules, (old file).rules.max_lines)
+  }
+
   // Rules that no release would have written were edited by hand, and aren't those that began the
   // job.
   given = file.rules.resolve() catch _ { fail Change.rules }
