@@ -73,7 +73,7 @@ fn checksum_of(file: CheckpointFile) -> u32 {
   crc.crc32c(0, json.encode(file))
 }
 
-// Whether the file has this checkpoint's values. That it has the same columns is only tested.
+// Whether the file has this checkpoint's values. The rest of the rules are only tested.
 spec fn CheckpointFile.has(self, saved: Checkpoint) -> Bool {
   @state == saved.state
     and @progress == saved.progress
@@ -109,7 +109,7 @@ fn from_file(take file: CheckpointFile) -> Checkpoint {
   }
 
   // Rules that no release would have written were edited by hand, and aren't those that began the
-  // job.
+  // job. So they're refused, and not put into the usual form.
   given = file.rules.resolve() catch _ { fail Change.rules }
   if WrittenRules.of(given.rules, given.max_lines) != file.rules { fail Change.rules }
 

@@ -11,10 +11,12 @@ pub data Terms {
   rules: Rules,
   max_lines: u64,  // the most lines that a row may have, or `no_limit`
   input: Stamp,
-  ends_digest: Text?,  // the SHA-256 of the input's ends
-  source_name: Text?,  // what the source_field holds, since the input may be renamed
-  is_before_max_lines: Bool = false,
-} where not is_before_max_lines or max_lines == no_limit
+  ends_digest: Text?,                 // the SHA-256 of the input's ends
+  source_name: Text?,                 // what the source_field holds, since the input may be renamed
+  is_before_max_lines: Bool = false,  // Code asks `predates` for this.
+}
+  where (source_name is none) == (rules.source_field is none),
+    not is_before_max_lines or max_lines == no_limit
 
 pub fn Terms.new(given: GivenRules, input: Input) -> Terms {
   Terms {
