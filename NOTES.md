@@ -80,5 +80,4 @@ None.
   outputs. An end of the input that changes during a run stops it with exit code 1, and the next run is
   refused.
 - An output that the checkpoint counts as empty is made again if it's missing, even in a finished job.
-- A checkpoint with no checksum gets one at its next save.
 - A signal ends the program at once, like a kill.

@@ -48,9 +48,12 @@ expect_name() {
   expect_source "$1" "$2"
 }
 
-the_example_runs() {
-  cp "$example/rules.json" .
-  expect 0 '3 rows, 2 records, 1 reject' "$example/orders.csv"
+the_readmes_example_runs() {
+  cp "$example/orders.csv" "$example/rules.json" .
+  expect 0 '3 rows, 2 records, 1 reject' orders.csv
+  rm -r job
+  expect 3 'add --continue-after 2' orders.csv --pause-after 1
+  expect 0 '3 rows, 2 records, 1 reject' orders.csv --pause-after 1 --continue-after 2
 }
 
 a_change_of_less_than_a_second_is_refused() {
@@ -170,7 +173,7 @@ check() {
   rm -r "$1"
 }
 
-check the_example_runs
+check the_readmes_example_runs
 check a_change_of_less_than_a_second_is_refused
 check other_contents_of_the_same_size_and_time_are_refused
 check the_lock_is_an_ordinary_flock_on_the_folder
