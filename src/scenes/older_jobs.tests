@@ -50,7 +50,7 @@ test "a job from before there were limits has none, however often it's restarted
   })
 }
 
-test "an earlier job never compares its input's contents" with scenarios {
+test "a job from before the ends were checked never compares its input's contents" with scenarios {
   with_input(two_bad_runs, () => {
     set_rules(`"max_lines": 1000`)
     begin_job_before(:ends_check)
